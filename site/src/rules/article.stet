@@ -1,0 +1,97 @@
+// One article of a treaty: the words that were agreed, and the alterations that the typists made.
+// Both copies are worked out from those two lists, so they can't differ in any other way.
+import ./slips { Slip }
+
+pub table Side | delegation: Str {
+  left         | "Upper Bleat"
+  right        | "Lower Herring"
+}
+
+// A place is the position of a word in the agreed text, and means the same in both copies.
+pub data Alteration { place: Size, side: Side, slip: Slip }
+
+// A word as it stands in one copy. The second half of a doubled word is a repeat.
+pub data Word { text: Text, place: Size, is_repeat: Bool = false }
+
+// Alterations are this far apart, so that they can't cancel out, and no word is next to two.
+pub const spacing = 3
+
+pub type Article { pub readonly agreed: List<Text>, pub readonly alterations: List<Alteration> }
+  claim every alteration in @alterations { suits(alteration, @agreed) }
+  claim every i, a in @alterations {
+    every j, b in @alterations { i == j or are_apart(a, b) }
+  }
+
+// An altered word has a word on each side, from which a deletion can be marked. Neither is the
+// same as it, or nobody could tell which of the two had been doubled or dropped.
+fn suits(alteration: Alteration, agreed: [Text]) -> Bool {
+  place = alteration.place
+  0 < place < agreed.size - 1
+    and alteration.slip.fits(agreed[place])
+    and agreed[place] != agreed[place - 1]
+    and agreed[place] != agreed[place + 1]
+}
+
+fn are_apart(a: Alteration, b: Alteration) -> Bool { (a.place - b.place).abs() >= spacing }
+
+pub fn Article.new(text: Str) -> Article {
+  Article { agreed: text.words().list().map(word => Text(word)), alterations: [] }
+}
+
+// Records the alteration, or returns false if it can't be made here.
+pub fn Article.alter(edit self, alteration: Alteration) -> Bool {
+  claim @agreed == old @agreed
+  claim @alterations == if result { old @alterations + [alteration] } else { old @alterations }
+
+  if not suits(alteration, @agreed) { return false }
+  if not @alterations.all(other => are_apart(other, alteration)) { return false }
+  @alterations.push(alteration)
+  true
+}
+
+// What one copy has at a place: usually the agreed word, but perhaps another, two or none.
+pub fn Article.reading(self, side: Side, place: Size) -> List<Text> {
+  require place < @agreed.size
+
+  word = @agreed[place]
+  found = @alterations.first_where(it => it.place == place and it.side == side)
+  if found is some(alteration) { alteration.slip.apply(word) } else { [word] }
+}
+
+// The text of one copy, from a place to the end.
+pub spec fn Article.text_from(self, side: Side, place: Int) -> [Text] {
+  if not (0 <= place < @agreed.size) { return [] }
+  @reading(side, place) + @text_from(side, place + 1)
+}
+
+// The words of one copy, in order.
+pub fn Article.words(self, side: Side) -> List<Word> {
+  claim result.map(word => word.text) == @text_from(side, 0)
+
+  var words = List<Word>()
+  for place in 0..@agreed.size {
+    invariant words.map(word => word.text) + @text_from(side, place) == @text_from(side, 0)
+
+    for i, text in @reading(side, place) { words.push(Word { text, place, is_repeat: i > 0 }) }
+  }
+
+  words
+}
+
+pub proof fn copies_differ_just_where_recorded(article: Article, place: Size) {
+  require place < article.agreed.size
+  claim (article.reading(:left, place) != article.reading(:right, place))
+    == article.alterations.any(it => it.place == place)
+}
+
+// No two alterations can hide each other, so the copies read alike only if there are none.
+pub proof fn copies_agree_just_if_unaltered(article: Article, from: Size) {
+  claim (article.text_from(:left, from) == article.text_from(:right, from))
+    == article.alterations.all(it => it.place < from)
+  decreases article.agreed.size - from
+
+  if from < article.agreed.size {
+    copies_differ_just_where_recorded(article, from)
+    copies_agree_just_if_unaltered(article, from + 1)
+  }
+}

@@ -1,0 +1,82 @@
+// The mistakes that a typist can make in one word. A word includes its punctuation.
+
+pub table Kind   | label: Str        | singular: Str {
+  comma          | "Changed commas"  | "changed comma"
+  doubled_word   | "Doubled words"   | "doubled word"
+  swapped_digits | "Swapped digits"  | "pair of swapped digits"
+  dropped_letter | "Dropped letters" | "dropped letter"
+  dropped_word   | "Dropped words"   | "dropped word"
+}
+
+// `at` is the position in the word of the letter that goes, or of the first of the two digits.
+pub type Slip =
+  | added_comma
+  | dropped_comma
+  | doubled_word
+  | swapped_digits(at: Size)
+  | dropped_letter(at: Size)
+  | dropped_word
+
+pub fn Slip.kind(self) -> Kind {
+  match self {
+    :added_comma | :dropped_comma => :comma
+    :doubled_word => :doubled_word
+    :swapped_digits(_) => :swapped_digits
+    :dropped_letter(_) => :dropped_letter
+    :dropped_word => :dropped_word
+  }
+}
+
+fn is_letter(byte: u8) -> Bool { byte is 'a'..='z' | 'A'..='Z' }
+
+fn is_unpunctuated(word: Str) -> Bool { word.size > 0 and is_letter(word[word.size - 1]) }
+
+// Whether this slip can be made in the word, and would change it.
+pub fn Slip.fits(self, word: Str) -> Bool {
+  match self {
+    :added_comma | :doubled_word | :dropped_word => is_unpunctuated(word)
+    :dropped_comma => word.size > 1 and word[word.size - 1] == ','
+    :swapped_digits(at) =>
+      at + 1 < word.size and can_swap(word[at], word[at + 1], is_first: at == 0)
+    // A word keeps its first and last letters, which is what makes the loss hard to see.
+    :dropped_letter(at) =>
+      0 < at < word.size - 1 and is_letter(word[at]) and is_letter(word[at + 1])
+  }
+}
+
+// Swapping equal digits would change nothing, and a leading zero would give the slip away.
+fn can_swap(first: u8, second: u8, is_first: Bool = false) -> Bool {
+  first.is_digit() and second.is_digit() and first != second and not (is_first and second == '0')
+}
+
+// The words that the typist puts down in place of this one.
+pub fn Slip.apply(self, word: Str) -> List<Text> {
+  proved require @fits(word)
+  claim match self {
+    :doubled_word => result.size == 2 and result[0] == word and result[1] == word
+    :dropped_word => result.is_empty()
+    else => result.size == 1 and result[0] != word
+  }
+
+  match self {
+    :added_comma => ["{word},"]
+    :dropped_comma => [word[..word.size - 1]]
+    :doubled_word => [word, word]
+    :swapped_digits(at) => [word[..at] + word[at + 1..at + 2] + word[at..at + 1] + word[at + 2..]]
+    :dropped_letter(at) => [word[..at] + word[at + 1..]]
+    :dropped_word => []
+  }
+}
+
+// Every slip of one kind that can be made in the word.
+pub fn Kind.slips_in(self, word: Str) -> List<Slip> {
+  slips: List<Slip> = match self {
+    :comma => [:added_comma, :dropped_comma]
+    :doubled_word => [:doubled_word]
+    :swapped_digits => List.filled_by(word.size, at => Slip.swapped_digits(at))
+    :dropped_letter => List.filled_by(word.size, at => Slip.dropped_letter(at))
+    :dropped_word => [:dropped_word]
+  }
+
+  slips.filter(slip => slip.fits(word))
+}
