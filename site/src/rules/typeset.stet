@@ -1,0 +1,97 @@
+// Breaks a copy into lines. The page draws these lines and never lets the browser wrap them, so
+// the game knows where on its line each word was seen.
+import ./article { Article, Side, Word }
+
+// The width of a line in each copy, in ems. The left is typewritten and the right is printed.
+pub table Paper | typed_ems: Int | printed_ems: Int {
+  wide          | 26             | 22
+  narrow        | 17             | 16
+}
+
+pub fn Paper.ems(self, side: Side) -> Int {
+  if side == :left { @typed_ems } else { @printed_ems }
+}
+
+// The thirds of a line.
+pub table Zone | label: Str {
+  start        | "Start"
+  middle       | "Middle"
+  end          | "End"
+}
+
+pub type Line = List<Word>
+
+// Widths are in hundredths of an em.
+const em = 100
+const typed_letter_width = 60
+
+// These are the widths in Times, rounded up.
+table printed_letter_width(letter: u8) -> Size {
+  ' ' or ',' or '.' or ';' or ':' or 'i' or 'j' or 'l' or 't' => 28
+  'f' or 'r' or 'I' or '-'        => 34
+  'a' or 'c' or 'e' or 's' or 'z' => 44
+  'm' or 'w'                      => 78
+  'M' or 'W'                      => 94
+  'A'..='Z'                       => 72
+  else                            => 50
+}
+
+// A word's width includes one space.
+fn width(word: Word, side: Side) -> Int {
+  match side {
+    :left => (word.text.size + 1) * typed_letter_width
+    :right =>
+      word.text.bytes.sum(letter => Int(printed_letter_width(letter))) + printed_letter_width(' ')
+  }
+}
+
+fn line_width(words: [Word], side: Side) -> Int { words.sum(word => width(word, side)) }
+
+// Fills each line with as many words as fit.
+fn break_lines(words: [Word], side: Side, ems: Int) -> List<Line> {
+  // Whatever the width, no word is lost, repeated, moved or changed.
+  claim result.flat_map(it => it) == words
+
+  var lines = List<Line>(), line = Line()
+  for at, word in words {
+    invariant lines.flat_map(it => it) + line == words[..at]
+
+    if not line.is_empty() and line_width(line, side) + width(word, side) > ems * em {
+      lines.push(line)
+      line = []
+    }
+
+    line.push(word)
+  }
+
+  if not line.is_empty() { lines.push(line) }
+  lines
+}
+
+pub fn Paper.lines(self, article: Article, side: Side) -> List<Line> {
+  claim result.flat_map(it => it).map(word => word.text) == article.text_from(side, 0)
+
+  break_lines(article.words(side), side, @ems(side))
+}
+
+// Where a place falls on its line, in one copy. A dropped word is where the next word now stands.
+pub fn Paper.zone(self, article: Article, side: Side, place: Size) -> Zone {
+  for line in @lines(article, side) {
+    if line.find_where(word => word.place >= place) is some(at) { return zone_of(line, at, side) }
+  }
+
+  panic("the place is past the end of the article")
+}
+
+// A word belongs to the third of its line that its middle is in.
+fn zone_of(line: [Word], at: Size, side: Side) -> Zone {
+  if at == 0 { return :start }
+  if at == line.size - 1 { return :end }
+
+  middle = line_width(line[..at], side) + width(line[at], side) / 2
+  match 3 * middle / line_width(line, side) {
+    0 => :start
+    1 => :middle
+    else => :end
+  }
+}
