@@ -1,4 +1,5 @@
 // The mistakes that a typist can make in one word. A word includes its punctuation.
+import json { Json }
 
 pub table Kind   | label: Str        | singular: Str {
   comma          | "Changed commas"  | "changed comma"
@@ -7,6 +8,8 @@ pub table Kind   | label: Str        | singular: Str {
   dropped_letter | "Dropped letters" | "dropped letter"
   dropped_word   | "Dropped words"   | "dropped word"
 }
+
+pub Kind is Json
 
 // `at` is the position in the word of the letter that goes, or of the first of the two digits.
 pub type Slip =

@@ -1,5 +1,6 @@
 // Breaks a copy into lines. The page draws these lines and never lets the browser wrap them, so
 // the game knows where on its line each word was seen.
+import json { Json }
 import ./article { Article, Side, Word }
 
 // The width of a line in each copy, in ems. The left is typewritten and the right is printed.
@@ -18,6 +19,8 @@ pub table Zone | label: Str {
   middle       | "Middle"
   end          | "End"
 }
+
+pub Zone is Json
 
 pub type Line = List<Word>
 
