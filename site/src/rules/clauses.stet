@@ -1,0 +1,187 @@
+// The stock of clauses that treaties are made from, and what goes wrong when each is mistyped.
+// Words in angle brackets are filled in by drafting.stet.
+
+pub type Topic = goats | ferries | fishing
+
+// `miscount` is the story if the digits of <number> are swapped to make <wrong>. `headline` and
+// `fallout` are for a slip that throws the whole clause into doubt.
+pub data Clause { topic: Topic, text: Text, miscount: Text, headline: Text, fallout: Text }
+
+pub const stock: List<Clause> = goat_clauses + ferry_clauses + fishing_clauses
+
+const goat_clauses: List<Clause> = [
+  Clause {
+    topic: :goats,
+    text: "No more than <number> goats, however <mood>, shall graze on the coast at <place>, as was agreed in <year> and regretted ever since.",
+    miscount: "Exactly <wrong> goats have been sent to <place>, and they consider the matter closed.",
+    headline: "Goats annex <place>",
+    fallout: "The goats have since eaten the border, and nobody can remember where it was.",
+  },
+  Clause {
+    topic: :goats,
+    text: "Any goat that eats a passport, in whole or in part, becomes a citizen for <number> days and must not be asked to complete Form <form>.",
+    miscount: "A goat has served <wrong> days as a citizen, and timed them to include the election.",
+    headline: "Goat elected mayor",
+    fallout: "A goat that ate nine passports has voted nine times, and won by eight.",
+  },
+  Clause {
+    topic: :goats,
+    text: "The <official> shall measure the beard of every <mood> goat on <day>, and any beard over <number> inches is taxed at <fine> crowns.",
+    miscount: "The limit now stands at <wrong> inches, and the whole budget has been combed for errors.",
+    headline: "Archbishop taxed as goat",
+    fallout: "Inspectors now measure every beard that they meet. The Archbishop has been given a bell.",
+  },
+  Clause {
+    topic: :goats,
+    text: "Goats may cross the bridge at <place>, but not in groups of <number>, and never while disguised as the horse described in Annex <form>.",
+    miscount: "Guards watching for groups of <wrong> have waved through an entire invasion.",
+    headline: "Cavalry found to be goats",
+    fallout: "An audit of the Royal Horse Guards has turned up no horses, and a great many long coats.",
+  },
+  Clause {
+    topic: :goats,
+    text: "Each nation shall send the other <number> wheels of cheese every <day>, in memory of the friends who fell asleep at the Congress of <year>.",
+    miscount: "A delivery of <wrong> wheels has been taken as an insult, and rolled back at speed.",
+    headline: "Cheese declared a weapon",
+    fallout: "The cheese is now delivered by cannon. Both sides agree that it arrives sooner.",
+  },
+  Clause {
+    topic: :goats,
+    text: "A goat found on the embassy roof, whether invited or not, enjoys full immunity for <number> hours and a coat worth <fine> crowns.",
+    miscount: "Police waited <wrong> hours with a ladder, which the goat has now also claimed.",
+    headline: "Goat granted asylum",
+    fallout: "The goat now holds the upper floors, and receives the Ambassador by appointment.",
+  },
+  Clause {
+    topic: :goats,
+    text: "At the feast of <place>, the goats shall eat first, the <official> second, and the <number> heroes of <year> only if there is time.",
+    miscount: "Places were laid for <wrong> heroes, and the seating plan is now a matter for the navy.",
+    headline: "<official> served as second course",
+    fallout: "The <official> was garnished before anyone checked, but is said to be comfortable.",
+  },
+  Clause {
+    topic: :goats,
+    text: "Bleating is forbidden within <number> yards of the border, except by <mood> goats, or by ministers who have first paid <fine> crowns.",
+    miscount: "The quiet zone has been redrawn at <wrong> yards, straight through the opera house.",
+    headline: "Parliament silenced",
+    fallout: "Officers unable to tell the difference have closed Parliament. Productivity has doubled.",
+  },
+]
+
+const ferry_clauses: List<Clause> = [
+  Clause {
+    topic: :ferries,
+    text: "The ferry shall leave <place> every <day>, not more than <number> minutes late, and shall always blame the great storm of <year>.",
+    miscount: "The ferry ran <wrong> minutes late as instructed, and collided with itself coming back.",
+    headline: "Ferry leaves on time; panic",
+    fallout: "With no lawful excuse, the ferry left punctually. Nobody was aboard, including the crew.",
+  },
+  Clause {
+    topic: :ferries,
+    text: "When two ferries meet, the more <mood> boat shall give way, sound its horn <number> times, and apologize in writing on Form <form>.",
+    miscount: "A ferry has honked <wrong> times, which in naval code is a proposal of marriage.",
+    headline: "Ferries in ninth day of politeness",
+    fallout: "Each captain insists that the other go first. Supplies are being dropped by kite.",
+  },
+  Clause {
+    topic: :ferries,
+    text: "Passengers may bring <number> hats, one horse, and no more than three opinions, each further opinion being charged at <fine> crowns.",
+    miscount: "Customs insists on exactly <wrong> hats a head, and nobody can get under the bridge.",
+    headline: "Ferry sunk by opinions",
+    fallout: "A party of professors boarded unchecked, and the ferry went down still arguing.",
+  },
+  Clause {
+    topic: :ferries,
+    text: "The <official>, if seasick, shall face the coast of neither nation, and shall be issued <number> buckets of the pattern approved in <year>.",
+    miscount: "The <official> was issued <wrong> buckets, and has called the estimate hurtful.",
+    headline: "Coastline gravely insulted",
+    fallout: "The <official> faced the wrong way at the worst moment, during the other side's anthem.",
+  },
+  Clause {
+    topic: :ferries,
+    text: "Soup served on the ferry belongs to both nations, but the <number> spoons, having been won fairly in <year>, shall never leave <place>.",
+    miscount: "An inspector sent to find <wrong> spoons has had the entire crew turned upside down.",
+    headline: "Navy blockades soup",
+    fallout: "A frigate now guards the tureen. A line of control has been drawn through the dumpling.",
+  },
+  Clause {
+    topic: :ferries,
+    text: "In fog, the captain shall stand on the bridge and shout for <number> seconds, using only the <mood> words listed in Annex <form>.",
+    miscount: "The captain shouted for <wrong> seconds, and the fog has filed a complaint.",
+    headline: "Captain uses other words",
+    fallout: "The words carried for eleven miles. A convent has moved inland.",
+  },
+  Clause {
+    topic: :ferries,
+    text: "Any gull in flight above the ferry is a passenger, and owes <number> pence, or <fine> crowns if it should land on the <official>.",
+    miscount: "The gulls have been billed <wrong> pence each, and are paying in kind.",
+    headline: "Gulls demand cabins",
+    fallout: "Four thousand gulls have asserted their rights as passengers, beginning with the buffet.",
+  },
+  Clause {
+    topic: :ferries,
+    text: "The left half of the boat shall be painted blue, the right half green, and the <number> inches between them left bare, as in <year>.",
+    miscount: "The neutral strip came out <wrong> inches wide, and has applied for a seat at the talks.",
+    headline: "Ferry sawn in half",
+    fallout: "Each nation has taken its own half home. Neither half got very far.",
+  },
+]
+
+const fishing_clauses: List<Clause> = [
+  Clause {
+    topic: :fishing,
+    text: "Each boat may land <number> <fish> on <day>, provided that the fish are informed of their rights, slowly, under the Charter of <year>.",
+    miscount: "The fleet landed <wrong> to a boat, and every one has asked for a lawyer.",
+    headline: "Fish win on appeal",
+    fallout: "The whole catch has been released without charge, some of it already pickled.",
+  },
+  Clause {
+    topic: :fishing,
+    text: "All salmon swimming north belong to <place>, and those that turn around more than <number> times, without cause, shall be fined <fine> crowns.",
+    miscount: "A salmon has been arrested on its <wrong>-point turn.",
+    headline: "Salmon charged with treason",
+    fallout: "Several salmon have been seen swimming backward, and are believed to be double agents.",
+  },
+  Clause {
+    topic: :fishing,
+    text: "No angler shall describe a lost fish as longer than <number> inches, except to close friends, or to the <official> on Form <form>.",
+    miscount: "Every lost fish now measures <wrong> inches by law, and marine science has resigned.",
+    headline: "Fish was this big, claims nation",
+    fallout: "The other side says that theirs was bigger. Observers fear an arms race.",
+  },
+  Clause {
+    topic: :fishing,
+    text: "The stream at <place> may be fished by both nations, but not with nets, trombones, or any of the <number> puddings banned in <year>.",
+    miscount: "The banned list now names <wrong> puddings, and one of them is the national dish.",
+    headline: "Trombones mass on the border",
+    fallout: "Forty trombonists have entered the water. The fish are surrendering in good order.",
+  },
+  Clause {
+    topic: :fishing,
+    text: "Lobsters are neutral, and shall not be recruited, decorated, or taught any of the <number> <mood> songs of the war of <year>.",
+    miscount: "The ban covers <wrong> songs, and the lobsters have found one that it doesn't.",
+    headline: "Lobster promoted to admiral",
+    fallout: "It has already ordered a pincer movement.",
+  },
+  Clause {
+    topic: :fishing,
+    text: "A plaice, being flat, shall be taxed as half a fish, and any <number> <fish> in a coat as one <mood> gentleman worth <fine> crowns.",
+    miscount: "A coat containing <wrong> fish has been admitted to the Senate.",
+    headline: "Treasury flattens fish",
+    fallout: "Smugglers are ironing their catch, and the whole port smells of it.",
+  },
+  Clause {
+    topic: :fishing,
+    text: "The tide shall come in for both nations equally, and shall not linger at <place> beyond <number> minutes, on pain of <fine> crowns.",
+    miscount: "The tide was allowed <wrong> minutes, and has been clamped.",
+    headline: "Moon summoned to explain itself",
+    fallout: "The sea has been accused of favoritism. It withdrew, but is expected back by six.",
+  },
+  Clause {
+    topic: :fishing,
+    text: "Whales are not fish, but may be treated as islands for <number> days, if they keep still and the <official> has stamped Form <form>.",
+    miscount: "A whale was let for <wrong> days, and nobody told the whale.",
+    headline: "New province swims away",
+    fallout: "It was last seen heading west with a post office and a small garrison.",
+  },
+]
