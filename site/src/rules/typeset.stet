@@ -6,7 +6,7 @@ import ./article { Article, Side, Word }
 // The width of a line in each copy, in ems. The left is typewritten and the right is printed.
 pub table Paper | typed_ems: Int | printed_ems: Int {
   wide          | 26             | 22
-  narrow        | 17             | 16
+  narrow        | 20             | 18
 }
 
 pub fn Paper.ems(self, side: Side) -> Int {
@@ -50,31 +50,36 @@ fn width(word: Word, side: Side) -> Int {
 
 fn line_width(words: [Word], side: Side) -> Int { words.sum(word => width(word, side)) }
 
-// Fills each line with as many words as fit.
-fn break_lines(words: [Word], side: Side, ems: Int) -> List<Line> {
+// Fills each line with as many words as fit, but breaks earlier if the next line would begin
+// at one of the `avoided` places.
+fn break_lines(words: [Word], side: Side, ems: Int, avoided: [Size]) -> List<Line> {
   // Whatever the width, no word is lost, repeated, moved or changed.
   claim result.flat_map(it => it) == words
 
-  var lines = List<Line>(), line = Line()
-  for at, word in words {
-    invariant lines.flat_map(it => it) + line == words[..at]
+  var lines = List<Line>(), start = 0
+  for at in 0..words.size {
+    invariant 0 <= start <= at and lines.flat_map(it => it) == words[..start]
 
-    if not line.is_empty() and line_width(line, side) + width(word, side) > ems * em {
-      lines.push(line)
-      line = []
+    if at > start and line_width(words[start..=at], side) > ems * em {
+      var end = at
+      while end > start + 1 and avoided.has(words[end].place) { end -= 1 }
+      lines.push(words[start..end].list())
+      start = end
     }
-
-    line.push(word)
   }
 
-  if not line.is_empty() { lines.push(line) }
+  if start < words.size { lines.push(words[start..].list()) }
   lines
 }
 
+// The printer keeps clear of the typist's breaks, so the copies can't be matched by their shape.
 pub fn Paper.lines(self, article: Article, side: Side) -> List<Line> {
   claim result.flat_map(it => it).map(word => word.text) == article.text_from(side, 0)
 
-  break_lines(article.words(side), side, @ems(side))
+  typed = break_lines(article.words(:left), :left, @typed_ems, [])
+  if side == :left { return typed }
+  typed_starts = typed.filter_map(line => line.first()?.place)
+  break_lines(article.words(:right), :right, @printed_ems, typed_starts)
 }
 
 // Where a place falls on its line, in one copy. A dropped word is where the next word now stands.

@@ -1,0 +1,106 @@
+// One game: six drafts, each of which is read, handed in and reviewed.
+import random { Rng }
+import ./clauses { Clause }
+import ./desk { Desk }
+import ./dossier { Dossier, Sighting }
+import ./draft
+import ./drafting
+import ./marking { Mark }
+import ./typeset { Paper }
+import ./verdict { Verdict }
+
+pub table Pace | label: Str  | seconds_per_article: Int {
+  leisurely    | "Leisurely" | 75
+  brisk        | "Brisk"     | 35
+  crisis       | "Crisis"    | 18
+}
+
+// How many articles each draft has. It has no more alterations than that.
+const lengths: List<Size> = [2, 2, 3, 3, 4, 4]
+pub const draft_count = lengths.size
+
+pub type Stage = reading(Desk) | reviewing | over
+
+pub type Summit {
+  pub readonly title: Text,
+  pub readonly pace: Pace,
+  pub readonly stage: Stage,
+  pub readonly verdicts: List<Verdict>,
+  alteration_counts: List<Size>,
+  deck: List<Clause>,
+  rng: Rng,
+}
+
+pub fn Summit.new(seed: Int, pace: Pace, paper: Paper, dossier: Dossier) -> Summit {
+  var rng = random.new(seed)
+  title = drafting.draw_title(edit rng)
+  deck = drafting.shuffled_clauses(edit rng)
+  alteration_counts = plan_alterations(edit rng)
+  var summit = Summit { title, pace, stage: :reviewing, verdicts: [], alteration_counts, deck, rng }
+  summit.advance(paper, dossier)
+  summit
+}
+
+// One draft is always left clean. Others may be too, so that finding it tells the player little.
+fn plan_alterations(edit rng: Rng) -> List<Size> {
+  claim result.size == draft_count and result.has(0)
+
+  var counts = List<Size>()
+  for i, length in lengths {
+    invariant counts.size == i
+
+    is_clean = i > 0 and rng.chance(0.1)
+    counts.push(if is_clean { 0 } else { rng.between(1, length) })
+  }
+
+  counts[rng.between(1, draft_count - 1)] = 0
+  counts
+}
+
+// Goes on from a review to the next draft, or to the end.
+pub fn Summit.advance(edit self, paper: Paper, dossier: Dossier) {
+  if @stage is not :reviewing { return }
+  round = @verdicts.size
+  if round == draft_count {
+    @stage = :over
+    return
+  }
+
+  dealt = lengths[..round].sum()
+  clauses = @deck[dealt..dealt + lengths[round]]
+  next = draft.type_up(clauses, paper, @alteration_counts[round], dossier, edit @rng)
+  @stage = :reading(Desk(next, clauses.size * @pace.seconds_per_article * 1000))
+}
+
+pub fn Summit.toggle(edit self, passage: Size, mark: Mark) {
+  if edit @stage is :reading(desk) { desk.toggle(passage, mark) }
+}
+
+pub fn Summit.spend(edit self, ms: Int) {
+  if edit @stage is :reading(desk) { desk.spend(ms) }
+}
+
+// Judges the draft on the desk, and returns what the typists learn from it.
+pub fn Summit.hand_in(edit self) -> List<Sighting> {
+  // A draft can't be handed in twice.
+  claim @stage is not :reading(_)
+  claim if old @stage is not :reading(_) { result.is_empty() and identical(self, old self) }
+
+  :reading(desk) = @stage else return []
+  judged = verdict.judge(desk)
+  sightings = judged.sightings()
+  @verdicts.push(judged)
+  @stage = :reviewing
+  sightings
+}
+
+// The draft that's being read or reviewed, counting from one.
+pub fn Summit.draft_number(self) -> Int {
+  if @stage is :reading(_) { @verdicts.size + 1 } else { @verdicts.size }
+}
+
+pub fn Summit.points(self) -> Int { @verdicts.sum(it => it.score.points()) }
+
+pub fn Summit.caught(self) -> Int { @verdicts.sum(it => it.score.caught) }
+
+pub fn Summit.missed(self) -> Int { @verdicts.sum(it => it.score.missed) }
