@@ -1,5 +1,4 @@
 import ./article { Article }
-import ./slips { Kind }
 import ./typeset { Paper }
 
 test "every blank in a clause is filled, and its text is plain ASCII" (seed: u32) {

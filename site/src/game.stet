@@ -1,0 +1,38 @@
+// The page's state: the summit in progress, and what's saved between visits.
+import storage
+import ./rules/dossier { Dossier }
+import ./rules/marking { Mark }
+import ./rules/summit { Summit }
+import ./rules/typeset { Paper }
+
+// Below this many pixels, the style sheets stack the copies. They have the same number.
+const narrowest_for_two_sheets = 760
+
+pub var summit: Summit? = none
+
+live saved_dossier = storage.slot("dossier", Dossier {})
+pub live dossier = @saved_dossier.value
+
+// A draft keeps the paper that it was dealt on, so its lines don't move if the window is resized.
+fn paper_for_window() -> Paper {
+  if Window.size().0 < narrowest_for_two_sheets { :narrow } else { :wide }
+}
+
+pub fn begin() {
+  @summit = Summit(Random.below(1 << 53), :brisk, paper_for_window(), @dossier)
+}
+
+pub fn toggle(passage: Size, mark: Mark) {
+  if edit @summit is some(summit) { summit.toggle(passage, mark) }
+}
+
+pub fn hand_in() {
+  if edit @summit is some(summit) {
+    sightings = summit.hand_in()
+    @saved_dossier.change(it => it.record(sightings))
+  }
+}
+
+pub fn advance() {
+  if edit @summit is some(summit) { summit.advance(paper_for_window(), @dossier) }
+}

@@ -1,0 +1,69 @@
+// A player for the page tests. It knows nothing of the game's state, and finds the differences by
+// reading the two copies off the screen.
+import test_tabs { BrowserTab, css, open_tab }
+
+pub fn open_summit() -> BrowserTab {
+  tab = open_tab("/")
+  tab.click("Open the summit")
+  tab
+}
+
+// `side` is "left" or "right", and articles count from zero.
+fn passage_selector(side: Str, passage: Int) -> Text {
+  ".sheet.{side} > .passage:nth-of-type({passage + 1})"
+}
+
+pub fn words(tab: BrowserTab, side: Str, passage: Int) -> List<Text> {
+  tab.texts(css("{passage_selector(side, passage)} .word"))
+}
+
+// The target for the word that's `at` words into an article.
+pub fn word_at(tab: BrowserTab, side: Str, passage: Int, at: Int) -> Text {
+  var line = 1, rest = at
+  loop {
+    selector = "{passage_selector(side, passage)} .line:nth-of-type({line}) .word"
+    count = tab.count(css(selector))
+    expect count > 0
+    if rest < count { return css("{selector}:nth-of-type({rest + 1})") }
+    rest -= count
+    line += 1
+  }
+}
+
+// Where the copies of an article part company, as a count of words into each.
+pub data Difference { passage: Int, left: Int, right: Int }
+
+pub fn differences(tab: BrowserTab) -> List<Difference> {
+  var found = List<Difference>()
+  for passage in 0..tab.count(css(".sheet.left .passage")) {
+    left = words(tab, "left", passage)
+    right = words(tab, "right", passage)
+    var i = 0, j = 0
+    while i < left.size and j < right.size {
+      if left[i] != right[j] {
+        found.push(Difference { passage, left: i, right: j })
+        if not agree(left[i + 1..], right[j + 1..]) {
+          if agree(left[i + 1..], right[j..]) { i += 1 } else { j += 1 }
+          continue
+        }
+      }
+
+      i += 1
+      j += 1
+    }
+
+    expect i == left.size and j == right.size
+  }
+
+  found
+}
+
+// Alterations are at least three words apart, so two words show whether the copies are in step.
+fn agree(left: [Text], right: [Text]) -> Bool { left.first_items(2) == right.first_items(2) }
+
+pub fn mark(tab: BrowserTab, side: Str, difference: Difference) {
+  at = if side == "left" { difference.left } else { difference.right }
+  tab.click(word_at(tab, side, difference.passage, at))
+}
+
+pub fn hand_in(tab: BrowserTab) { tab.click(css("footer button")) }

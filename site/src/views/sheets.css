@@ -1,0 +1,77 @@
+.sheets {
+  display: grid;
+  grid-template-columns: 1fr 1fr;
+  grid-template-rows: repeat(var(--rows), auto);
+  column-gap: clamp(0.75rem, 2vw, 1.75rem);
+  color: var(--ink);
+}
+
+.sheet {
+  display: grid;
+  grid-row: 1 / -1;
+  grid-template-rows: subgrid;
+  min-width: 0;
+  padding: 1rem clamp(1rem, 3.2vw, 2.5rem) 1.5rem;
+  background: var(--sheet);
+  box-shadow: var(--lift);
+}
+
+.sheet.left { --sheet: #f1ead6; font-family: var(--typed); }
+.sheet.right { --sheet: #fdfaf2; font-family: var(--printed); }
+
+h2 {
+  padding-bottom: 0.55rem;
+  font: inherit;
+  font-size: 1.05rem;
+  font-weight: 700;
+  letter-spacing: 0.12em;
+  text-transform: uppercase;
+}
+
+h2 small { margin-right: 0.6em; color: inherit; font-size: 0.7rem; font-weight: 400; }
+.left h2 { border-bottom: 2px dashed; color: var(--bleat); }
+.right h2 { border-bottom: 3px double; color: var(--herring); text-align: center; }
+
+.passage { min-width: 0; padding-top: 0.7rem; }
+
+h3 {
+  color: var(--faded-ink);
+  font: inherit;
+  font-size: 0.75rem;
+  letter-spacing: 0.14em;
+  text-transform: uppercase;
+}
+
+h3 span { display: none; }
+.right h3 { text-align: center; }
+
+.measure { container-type: inline-size; }
+
+/* The line breaker knows the widths of Courier and Times, so another face is scaled to match. */
+.lines { font-size: min(100cqw / var(--ems), 1.5rem); }
+.lines.left { font-family: var(--typed); font-size-adjust: ch-width 0.6; line-height: 1.55; --space: 0.3em; }
+.lines.right { font-family: var(--printed); font-size-adjust: ch-width 0.5; line-height: 1.38; --space: 0.13em; }
+
+.line { display: flex; margin-inline: calc(-1 * var(--space)); white-space: nowrap; }
+
+/* A word owns half of each space beside it, so a click in a gap still lands on a word. */
+.line > :global(*) { display: block; flex: none; padding: 0 var(--space); text-align: center; }
+.line > :global(*) > :global(span) { position: relative; }
+
+/* The printed copy is justified. */
+.lines.right .line:not(:last-child) > :global(*) { flex-grow: 2; }
+.lines.right .line:not(:last-child) > :global(:first-child) { flex-grow: 1; text-align: left; }
+.lines.right .line:not(:last-child) > :global(:last-child) { flex-grow: 1; text-align: right; }
+
+@media (width < 760px) {
+  .sheets { display: flex; flex-direction: column; max-width: 32rem; margin-inline: auto; }
+  .sheet { display: contents; }
+  h2 { display: none; }
+  h3 span { display: inline; }
+  .passage { padding: 0.6rem 1rem 0.7rem; background: var(--sheet); box-shadow: var(--lift); }
+  .left h3 { color: var(--bleat); }
+  .right h3 { color: var(--herring); }
+  .right .passage { margin-bottom: 1rem; border-top: 1px solid #d8ceb4; }
+  .lines.left { line-height: 1.8; }
+  .lines.right { line-height: 1.62; }
+}
