@@ -38,6 +38,8 @@ html { background: var(--baize-dark); scroll-padding: 5rem 0 7rem; }
   color: var(--chalk);
 }
 
+:where(p, h1, h2, h3, ul, ol, dl, dd, figure) { margin: 0; }
+
 .room > main { padding: 1.1rem var(--gutter) 1.5rem; }
 
 /* A seal is the one main button of a screen. */

@@ -5,8 +5,8 @@ import ./article { Article, Side, Word }
 
 // The width of a line in each copy, in ems. The left is typewritten and the right is printed.
 pub table Paper | typed_ems: Int | printed_ems: Int {
-  wide          | 26             | 22
-  narrow        | 20             | 18
+  wide          | 26             | 24
+  narrow        | 20             | 20
 }
 
 pub fn Paper.ems(self, side: Side) -> Int {
@@ -80,6 +80,11 @@ pub fn Paper.lines(self, article: Article, side: Side) -> List<Line> {
   if side == :left { return typed }
   typed_starts = typed.filter_map(line => line.first()?.place)
   break_lines(article.words(:right), :right, @printed_ems, typed_starts)
+}
+
+// Whether a printed line can be justified without ugly gaps.
+pub fn Paper.is_nearly_full(self, line: [Word]) -> Bool {
+  line_width(line, :right) * 100 >= @printed_ems * em * 78
 }
 
 // Where a place falls on its line, in one copy. A dropped word is where the next word now stands.

@@ -1,7 +1,8 @@
 .sheets {
   display: grid;
   grid-template-columns: 1fr 1fr;
-  grid-template-rows: repeat(var(--rows), auto);
+  grid-template-rows: repeat(var(--rows), auto) 1fr;
+  min-height: min(100dvh - 11.5rem, 38rem);
   column-gap: clamp(0.75rem, 2vw, 1.75rem);
   color: var(--ink);
 }
@@ -11,7 +12,7 @@
   grid-row: 1 / -1;
   grid-template-rows: subgrid;
   min-width: 0;
-  padding: 1rem clamp(1rem, 3.2vw, 2.5rem) 1.5rem;
+  padding: 1rem clamp(1rem, 3.2vw, 2.5rem) 1rem;
   background: var(--sheet);
   box-shadow: var(--lift);
 }
@@ -45,6 +46,18 @@ h3 {
 h3 span { display: none; }
 .right h3 { text-align: center; }
 
+.signature {
+  align-self: end;
+  justify-self: end;
+  width: 14rem;
+  margin-top: 1.2rem;
+  border-top: 1px solid #b9ad90;
+  color: var(--faded-ink);
+  font-size: 0.75rem;
+  font-style: italic;
+  text-align: right;
+}
+
 .measure { container-type: inline-size; }
 
 /* The line breaker knows the widths of Courier and Times, so another face is scaled to match. */
@@ -58,15 +71,14 @@ h3 span { display: none; }
 .line > :global(*) { display: block; flex: none; padding: 0 var(--space); text-align: center; }
 .line > :global(*) > :global(span) { position: relative; }
 
-/* The printed copy is justified. */
-.lines.right .line:not(:last-child) > :global(*) { flex-grow: 2; }
-.lines.right .line:not(:last-child) > :global(:first-child) { flex-grow: 1; text-align: left; }
-.lines.right .line:not(:last-child) > :global(:last-child) { flex-grow: 1; text-align: right; }
+.justified:not(:last-child) > :global(*) { flex-grow: 2; }
+.justified:not(:last-child) > :global(:first-child) { flex-grow: 1; text-align: left; }
+.justified:not(:last-child) > :global(:last-child) { flex-grow: 1; text-align: right; }
 
 @media (width < 760px) {
   .sheets { display: flex; flex-direction: column; max-width: 32rem; margin-inline: auto; }
   .sheet { display: contents; }
-  h2 { display: none; }
+  h2, .signature { display: none; }
   h3 span { display: inline; }
   .passage { padding: 0.6rem 1rem 0.7rem; background: var(--sheet); box-shadow: var(--lift); }
   .left h3 { color: var(--bleat); }

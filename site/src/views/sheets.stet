@@ -23,6 +23,9 @@ pub view Sheets(passage_count: Size, passage: view(Size, Side)) {
             passage(index, side)
           </div>
         }
+        <div class="signature" aria-hidden="true">
+          if side == :left { "For the Republic" } else { "For the Grand Duchy" }
+        </div>
       </section>
     }
   </div>
@@ -33,7 +36,7 @@ pub view Lines(paper: Paper, article: Article, side: Side, word: view(Word)) {
   <div class="measure">
     <div class="lines {side.name}" style.--ems={paper.ems(side)}>
       for i, line in paper.lines(article, side) key i {
-        <div class="line">
+        <div class="line" class.justified={side == :right and paper.is_nearly_full(line)}>
           for each_word in line key (each_word.place, each_word.is_repeat) { word(each_word) }
         </div>
       }
