@@ -57,6 +57,13 @@ button.seal {
 button.seal.brass { background: var(--brass); color: var(--ink); }
 button.seal:hover { filter: brightness(1.1); }
 
+/* A chalk button is a quiet one that sits straight on the baize. */
+button.chalk { border: 1px solid #ffffff38; background: none; box-shadow: none; color: var(--chalk); }
+button.chalk:hover { background: #ffffff1a; }
+button.chalk:focus-visible, button.seal.brass:focus-visible { outline: 2px solid var(--chalk); outline-offset: 2px; }
+
+dialog { background: var(--paper); color: var(--ink); }
+
 @media (prefers-reduced-motion: reduce) {
   *, ::before, ::after { animation: none !important; transition: none !important; }
 }

@@ -9,9 +9,11 @@ import ./rules/typeset { Paper }
 const narrowest_for_two_sheets = 760
 
 pub var summit: Summit? = none
+pub var is_in_recess = false
 
 live saved_dossier = storage.slot("dossier", Dossier {})
 pub live dossier = @saved_dossier.value
+pub live is_reading = @summit is some(summit) and summit.stage is :reading(_)
 
 // A draft keeps the paper that it was dealt on, so its lines don't move if the window is resized.
 fn paper_for_window() -> Paper {
@@ -35,4 +37,39 @@ pub fn hand_in() {
 
 pub fn advance() {
   if edit @summit is some(summit) { summit.advance(paper_for_window(), @dossier) }
+}
+
+pub fn call_recess() { @is_in_recess = @is_reading }
+
+pub fn resume() { @is_in_recess = false }
+
+pub fn walk_out() {
+  @summit = none
+  @is_in_recess = false
+}
+
+task run_clock {
+  run while @is_reading and not @is_in_recess
+  restart on @summit?.draft_number()
+
+  var last_tick = Clock.monotonic()
+  loop {
+    await sleep(100ms)
+    now = Clock.monotonic()
+    spend((now - last_tick).ms())
+    last_tick = now
+  }
+}
+
+fn spend(ms: Int) {
+  if edit @summit is some(summit) { summit.spend(ms) }
+  if @summit?.stage is some(:reading(desk)) and desk.is_out_of_time() { hand_in() }
+}
+
+// Nobody should lose a draft by looking at another tab.
+task recess_when_hidden {
+  loop {
+    await Window.wait_for(["visibilitychange"])
+    if not Window.is_visible() { call_recess() }
+  }
 }

@@ -66,4 +66,4 @@ pub fn mark(tab: BrowserTab, side: Str, difference: Difference) {
   tab.click(word_at(tab, side, difference.passage, at))
 }
 
-pub fn hand_in(tab: BrowserTab) { tab.click(css("footer button")) }
+pub fn submit(tab: BrowserTab) { tab.click(css("footer button")) }

@@ -1,4 +1,5 @@
 main { flex: 1; }
+.covered { visibility: hidden; }
 
 .word {
   width: auto;

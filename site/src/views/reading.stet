@@ -1,5 +1,6 @@
 // The screen on which a draft is read and marked.
 import icons { Icon }
+import widgets/dialog
 import ../game
 import ../rules/article { Side }
 import ../rules/desk { Desk }
@@ -7,7 +8,8 @@ import ../rules/marking { Mark }
 import ./sheets { Lines, Sheets }
 
 pub view Reading(desk: Desk) {
-  <main>
+  // The copies are covered in a recess, since the clock has stopped.
+  <main class.covered={game.is_in_recess}>
     <Sheets passage_count={desk.draft.passages.size}>
       view passage(index, side) {
         <MarkablePassage desk={desk} index={index} side={side}/>
@@ -15,6 +17,7 @@ pub view Reading(desk: Desk) {
     </Sheets>
   </main>
   <HandIn mark_count={desk.mark_count()}/>
+  if game.is_in_recess { <Recess/> }
 }
 
 view MarkablePassage(desk: Desk, index: Size, side: Side) {
@@ -47,4 +50,17 @@ view HandIn(mark_count: Int) {
       }
     </button>
   </footer>
+}
+
+view Recess() {
+  <dialog.Dialog aria-label="Recess" on.close={game.resume()}>
+    <div class="stack">
+      <h2>"The talks are in recess"</h2>
+      <p>"The clock has stopped, and both copies have been locked away from the goats."</p>
+      <div class="row">
+        <button class="seal" autofocus on.click={game.resume()}>"Resume"</button>
+        <button class="ghost end" on.click={game.walk_out()}>"Abandon the summit"</button>
+      </div>
+    </div>
+  </dialog.Dialog>
 }

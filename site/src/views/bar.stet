@@ -1,0 +1,56 @@
+// The bar along the top of a summit, with its progress, its points and the clock.
+import icons { Icon }
+import ../game
+import ../rules/desk { Desk }
+import ../rules/summit { Summit, draft_count }
+import ./figures { clock_text, points_text }
+
+const urgent_seconds = 10
+
+pub view Bar(summit: Summit) {
+  <header>
+    <div class="treaty">
+      <h1>{summit.title}</h1>
+      <p>
+        <span class="round">"Draft {summit.draft_number()} of {draft_count}"</span>
+        <Progress summit={summit}/>
+      </p>
+    </div>
+    <p class="points"><b>{points_text(summit.points())}</b> " points"</p>
+    if summit.stage is :reading(desk) {
+      <Countdown desk={desk}/>
+      <button class="chalk icon" aria-label="Pause" on.click={game.call_recess()}>
+        <Icon name={icons.pause}/>
+      </button>
+    }
+  </header>
+}
+
+// A bead for each draft, which turns red if anything in it was missed.
+view Progress(summit: Summit) {
+  <span class="beads" aria-hidden="true">
+    for round in 0..draft_count {
+      if summit.verdicts.get(round) is some(verdict) {
+        <i class={if verdict.score.missed > 0 { "troubled" } else { "settled" }}></i>
+      } else {
+        <i class.current={round + 1 == summit.draft_number()}></i>
+      }
+    }
+  </span>
+}
+
+view Countdown(desk: Desk) {
+  live percent_left = 100.0 * F64(desk.left_ms) / F64(desk.allowed_ms)
+  live is_urgent = desk.seconds_left() <= urgent_seconds
+
+  <div class="countdown" class.urgent={@is_urgent}>
+    <svg viewBox="-20 -20 40 40" aria-hidden="true">
+      <circle class="dial" r="18"/>
+      <circle class="sweep" r="7.5" pathLength="100" stroke-dasharray="{@percent_left} 100"/>
+    </svg>
+    <span role="timer" aria-label="Time left">{clock_text(desk.seconds_left())}</span>
+    <span class="sr-only" role="alert">
+      if @is_urgent { "{urgent_seconds} seconds left" }
+    </span>
+  </div>
+}
