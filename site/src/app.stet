@@ -2,6 +2,7 @@
 import ./game
 import ./views/bar { Bar }
 import ./views/reading { Reading }
+import ./views/reviewing { Reviewing }
 
 view Page() {
   <div class="room light">
@@ -9,7 +10,7 @@ view Page() {
       <Bar summit={summit}/>
       match summit.stage {
         :reading(desk) => <Reading desk={desk}/>
-        :reviewing => <button on.click={game.advance()}>"Next draft"</button>
+        :reviewing => <Reviewing summit={summit}/>
         :over => <p>"{summit.points()} points"</p>
       }
     } else {

@@ -67,3 +67,20 @@ pub fn mark(tab: BrowserTab, side: Str, difference: Difference) {
 }
 
 pub fn submit(tab: BrowserTab) { tab.click(css("footer button")) }
+
+pub fn mark_all(tab: BrowserTab, side: Str) {
+  for difference in differences(tab) { mark(tab, side, difference) }
+}
+
+// Goes on to the next draft whose copies have this many differences.
+pub fn skip_to(tab: BrowserTab, difference_count: Int) {
+  while differences(tab).size != difference_count {
+    submit(tab)
+    if tab.is_visible("Next draft") {
+      tab.click("Next draft")
+    } else {
+      tab.reload()
+      tab.click("Open the summit")
+    }
+  }
+}

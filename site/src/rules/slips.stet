@@ -83,3 +83,23 @@ pub fn Kind.slips_in(self, word: Str) -> List<Slip> {
 
   slips.filter(slip => slip.fits(word))
 }
+
+const punctuation = ascii_set(",.")
+
+pub fn bare(word: Str) -> Str { word.trim_end_chars(punctuation) }
+
+// What the typist made of the word, without its punctuation.
+pub fn Slip.misprint(self, word: Str) -> Text {
+  if @fits(word) { bare(@apply(word).join(" ")) } else { panic("the slip doesn't fit the word") }
+}
+
+pub fn Slip.describe(self, word: Str) -> Text {
+  match self {
+    :added_comma => "A comma crept in after “{word}”"
+    :dropped_comma => "The comma after “{bare(word)}” fell out"
+    :doubled_word => "“{word}” was typed twice"
+    :swapped_digits(_) => "{bare(word)} became {@misprint(word)}"
+    :dropped_letter(_) => "“{bare(word)}” became “{@misprint(word)}”"
+    :dropped_word => "“{word}” was left out"
+  }
+}

@@ -34,3 +34,9 @@ test "whatever the word, a slip changes it and is of the kind asked for" (kind: 
     expect slip.apply(word).join(" ") != word
   }
 }
+
+test "a slip is described without the word's punctuation" {
+  expect Slip.swapped_digits(2).describe("1742.") == "1742 became 1724"
+  expect Slip.dropped_letter(2).describe("coast,") == "“coast” became “cost”"
+  expect Slip.dropped_comma.describe("goats,") == "The comma after “goats” fell out"
+}

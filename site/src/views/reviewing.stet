@@ -1,0 +1,23 @@
+// The screen that follows a draft, and shows what came of it.
+import icons { Icon }
+import ../game
+import ../rules/summit { Summit, draft_count }
+import ./corrections { Corrections }
+import ./scorecard { Scorecard }
+
+pub view Reviewing(summit: Summit) {
+  verdict = summit.verdicts.last() else return
+
+  <main>
+    <div class="report">
+      <Scorecard score={verdict.score}>
+        <button class="seal" on.click={game.advance()}>
+          if summit.draft_number() == draft_count { "Close the summit" } else { "Next draft" }
+          <Icon name={icons.arrow_right}/>
+        </button>
+      </Scorecard>
+    </div>
+    <h2>"The copies, corrected"</h2>
+    <Corrections verdict={verdict}/>
+  </main>
+}

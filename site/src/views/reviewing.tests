@@ -1,0 +1,62 @@
+import test_tabs { BrowserTab, css, wait }
+import ../player { differences, mark, mark_all, open_summit, skip_to, submit, word_at, words }
+
+with test_tabs
+
+fn stamp(tab: BrowserTab) -> Text { tab.texts(css(".stamp"))[0] }
+
+fn ledger(tab: BrowserTab) -> Text { tab.texts(css(".scorecard :is(dt, dd)")).join("|") }
+
+test "every difference on the screen is credited, whichever copy it's marked in" {
+  side = each("left", "right")
+  tab = open_summit()
+  for round in 1..=draft_count {
+    count = differences(tab).size
+    mark_all(tab, side)
+    submit(tab)
+    expect stamp(tab) == (if count == 0 { "Ratified" } else { "Well spotted" })
+    expect tab.count(css(".notes .caught")) == count and tab.count(css(".notes li")) == count
+    if round < draft_count { tab.click("Next draft") }
+  }
+}
+
+test "signing copies that agree earns the signature, and the share of the time that's left" {
+  tab = open_summit()
+  skip_to(tab, 0)
+  articles = tab.count(css(".sheet.left .passage"))
+  wait(6.9s * articles)
+  submit(tab)
+  expect ledger(tab) == "Rightly signed|150|Time to spare|80|This draft|230"
+}
+
+test "a catch, a miss and a false alarm are each scored, and shown where they were" {
+  tab = open_summit()
+  skip_to(tab, 2)
+  found = differences(tab)
+  innocent = words(tab, "right", 0).size - 1
+  expect found.all(it => it.passage > 0 or it.right < innocent - 2)
+  innocent_text = words(tab, "right", 0)[innocent]
+  mark(tab, "left", found[0])
+  tab.click(word_at(tab, "right", 0, innocent))
+  submit(tab)
+
+  expect stamp(tab) == "Slipped past"
+  expect ledger(tab) == "1 caught|100|1 missed|−50|1 false alarm|−40|This draft|10"
+  expect tab.texts(css(".word.false-alarm")) == [innocent_text]
+  expect tab.count(css(".right .notes .false-alarm")) == 1 and tab.count(css(".notes li")) == 3
+  expect tab.count(css(".notes .missed")) == 1 and tab.count(css(".word.missed")) >= 1
+}
+
+test "signing copies that differ, and objecting to copies that agree, both cost points" {
+  tab = open_summit()
+  skip_to(tab, 2)
+  submit(tab)
+  expect stamp(tab) == "Signed in error" and ledger(tab) == "2 missed|−100|This draft|−100"
+
+  tab.click("Next draft")
+  skip_to(tab, 0)
+  tab.click(word_at(tab, "left", 0, 2))
+  tab.click(word_at(tab, "right", 0, 2))
+  submit(tab)
+  expect stamp(tab) == "Nothing wrong" and ledger(tab) == "1 false alarm|−40|This draft|−40"
+}
