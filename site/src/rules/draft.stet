@@ -4,6 +4,7 @@ import ./article { Alteration, Article }
 import ./clauses { Clause }
 import ./dossier { Dossier }
 import ./drafting { Terms }
+import ./puns
 import ./slips { Kind, Slip }
 import ./typeset { Paper, Zone }
 
@@ -90,6 +91,7 @@ fn appeal(slip: Slip, word: Str) -> F64 {
   match slip {
     :doubled_word | :dropped_word if word.size > 4 => 0.0
     :dropped_word if word is "not" or word is "no" or word is "only" => 8.0
+    :dropped_letter(_) if puns.made_by(slip, word) is not none => 60.0
     :dropped_letter(_) if word.size < 4 => 0.0
     // There are far fewer commas to drop than places to add one.
     :dropped_comma => 10.0

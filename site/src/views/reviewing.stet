@@ -3,6 +3,7 @@ import icons { Icon }
 import ../game
 import ../rules/summit { Summit, draft_count }
 import ./corrections { Corrections }
+import ./newspaper { Newspaper }
 import ./scorecard { Scorecard }
 
 pub view Reviewing(summit: Summit) {
@@ -16,6 +17,7 @@ pub view Reviewing(summit: Summit) {
           <Icon name={icons.arrow_right}/>
         </button>
       </Scorecard>
+      <Newspaper verdict={verdict} edition={summit.draft_number()}/>
     </div>
     <h2>"The copies, corrected"</h2>
     <Corrections verdict={verdict}/>

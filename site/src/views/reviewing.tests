@@ -60,3 +60,26 @@ test "signing copies that differ, and objecting to copies that agree, both cost 
   submit(tab)
   expect stamp(tab) == "Nothing wrong" and ledger(tab) == "1 false alarm|−40|This draft|−40"
 }
+
+test "a miss makes the news, with an excerpt from each copy, and a catch doesn't" {
+  tab = open_summit()
+  skip_to(tab, 2)
+  [caught, missed] = differences(tab) else panic("there are two")
+  left = words(tab, "left", missed.passage).join(" ")
+  right = words(tab, "right", missed.passage).join(" ")
+  mark(tab, "right", caught)
+  submit(tab)
+
+  expect tab.count(css(".incident")) == 1 and tab.count(css(".quiet")) == 0
+  [from_left, from_right] =
+    tab.texts(css(".excerpt")).map(it => Text(it.split_text("…")[1])) else panic("there are two")
+  expect left.contains(from_left) and not right.contains(from_left)
+  expect right.contains(from_right) and not left.contains(from_right)
+}
+
+test "with nothing missed, there's no news" {
+  tab = open_summit()
+  mark_all(tab, "left")
+  submit(tab)
+  expect tab.count(css(".incident")) == 0 and tab.is_visible("Nothing happens")
+}

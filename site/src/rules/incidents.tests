@@ -1,0 +1,46 @@
+import ./desk { Desk }
+import ./draft { Draft }
+import ./marking { Mark }
+import ./samples { grazing }
+import ./slips { Kind, Slip }
+
+fn report(place: Size, slip: Slip) -> Report {
+  alteration = Alteration { place, side: :left, slip }
+  report_on(grazing([alteration]), alteration)
+}
+
+test "a swapped number's incident depends on what it counted" {
+  expect report(3, :swapped_digits(0)) == Report {
+    headline: "“52, not 25,” says Admiral",
+    story: "Exactly 52 goats have been sent to Port Mutton, and they consider the matter closed.",
+  }
+
+  expect report(19, :swapped_digits(0)).headline == "History moved to 7142"
+}
+
+test "a dropped letter that makes a pun has its own incident" {
+  expect report(8, :dropped_letter(1)).headline == "Goats ordered to gaze"
+  expect report(8, :dropped_letter(2)).headline == "Goats annex Port Mutton"
+  expect report(8, :dropped_letter(2)).story.contains("“grze”")
+}
+
+test "every pun can be made in some clause" {
+  words = clauses.stock.flat_map(clause => article.Article(clause.text).agreed)
+  for pun in puns.all {
+    expect words.any(
+      word => Kind.dropped_letter.slips_in(word).any(it => puns.made_by(it, word) == pun)
+    )
+  }
+}
+
+test "each miss has its own incident, and a catch has none" {
+  passage = grazing([
+    Alteration { place: 14, side: :right, slip: :dropped_comma },
+    Alteration { place: 3, side: :left, slip: :swapped_digits(0) },
+    Alteration { place: 10, side: :left, slip: :doubled_word },
+  ])
+  var desk = Desk(Draft { paper: :wide, passages: [grazing([]), passage] }, 1000)
+  desk.toggle(1, Mark { side: :right, place: 3 })
+  expect caused_by(verdict.judge(desk)).map(it => (it.passage, it.report.headline))
+    == [(1, "Goats annex Port Mutton"), (1, "Comma feared kidnapped")]
+}
