@@ -5,6 +5,7 @@ import ./desk { Desk }
 import ./dossier { Dossier, Sighting }
 import ./draft
 import ./drafting
+import ./incidents { Incident }
 import ./marking { Mark }
 import ./typeset { Paper }
 import ./verdict { Verdict }
@@ -18,6 +19,7 @@ pub table Pace | label: Str  | seconds_per_article: Int {
 // How many articles each draft has. It has no more alterations than that.
 const lengths: List<Size> = [2, 2, 3, 3, 4, 4]
 pub const draft_count = lengths.size
+pub const most_alterations = lengths.sum()
 
 pub type Stage = reading(Desk) | reviewing | over
 
@@ -104,3 +106,5 @@ pub fn Summit.points(self) -> Int { @verdicts.sum(it => it.score.points()) }
 pub fn Summit.caught(self) -> Int { @verdicts.sum(it => it.score.caught) }
 
 pub fn Summit.missed(self) -> Int { @verdicts.sum(it => it.score.missed) }
+
+pub fn Summit.incidents(self) -> List<Incident> { @verdicts.flat_map(incidents.caused_by) }

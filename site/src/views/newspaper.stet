@@ -1,4 +1,5 @@
-// The evening paper, in which each missed alteration comes back as an incident.
+// The evening paper, in which each missed alteration comes back as an incident. Its
+// children are the picture on the front page.
 import ../rules/article { Alteration, Article, Side }
 import ../rules/incidents { Incident }
 import ../rules/verdict { Verdict }
@@ -14,7 +15,7 @@ const quiet_news: List<(Text, Text)> = [
   ("Editor begs for scandal", "“One comma,” he said. “I'm not asking for much.”"),
 ]
 
-pub view Newspaper(verdict: Verdict, edition: Int) {
+pub view Newspaper(verdict: Verdict, edition: Int, children: view()) {
   live stories = incidents.caused_by(verdict)
 
   <section class="newspaper paper" aria-label="The news">
@@ -23,6 +24,7 @@ pub view Newspaper(verdict: Verdict, edition: Int) {
       <h2>"The Evening Foghorn"</h2>
       <span>"One sprat"</span>
     </header>
+    children()
     <div class="stories">
       for i, incident in @stories key i {
         <Story incident={incident} article={verdict.draft.passages[incident.passage].article}/>

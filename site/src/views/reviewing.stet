@@ -5,6 +5,7 @@ import ../rules/summit { Summit, draft_count }
 import ./corrections { Corrections }
 import ./newspaper { Newspaper }
 import ./scorecard { Scorecard }
+import ./strait { Strait }
 
 pub view Reviewing(summit: Summit) {
   verdict = summit.verdicts.last() else return
@@ -17,7 +18,9 @@ pub view Reviewing(summit: Summit) {
           <Icon name={icons.arrow_right}/>
         </button>
       </Scorecard>
-      <Newspaper verdict={verdict} edition={summit.draft_number()}/>
+      <Newspaper verdict={verdict} edition={summit.draft_number()}>
+        <Strait troubles={summit.incidents().map(it => it.topic)}/>
+      </Newspaper>
     </div>
     <h2>"The copies, corrected"</h2>
     <Corrections verdict={verdict}/>

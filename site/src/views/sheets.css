@@ -2,7 +2,7 @@
   display: grid;
   grid-template-columns: 1fr 1fr;
   grid-template-rows: repeat(var(--rows), auto) 1fr;
-  min-height: min(100dvh - 11.5rem, 38rem);
+  min-height: min(100dvh - 11.5rem, 32rem);
   column-gap: clamp(0.75rem, 2vw, 1.75rem);
   color: var(--ink);
 }
@@ -17,8 +17,8 @@
   box-shadow: var(--lift);
 }
 
-.sheet.left { --sheet: #f1ead6; font-family: var(--typed); }
-.sheet.right { --sheet: #fdfaf2; font-family: var(--printed); }
+.sheet.left { --sheet: #f1ead6; --nation: var(--bleat); font-family: var(--typed); }
+.sheet.right { --sheet: #fdfaf2; --nation: #6f97bd; font-family: var(--printed); }
 
 h2 {
   padding-bottom: 0.55rem;
@@ -33,7 +33,7 @@ h2 small { margin-right: 0.6em; color: inherit; font-size: 0.7rem; font-weight: 
 .left h2 { border-bottom: 2px dashed; color: var(--bleat); }
 .right h2 { border-bottom: 3px double; color: var(--herring); text-align: center; }
 
-.passage { min-width: 0; padding-top: 0.7rem; }
+.passage { min-width: 0; padding-top: calc(3.2rem / var(--rows)); }
 
 h3 {
   color: var(--faded-ink);
@@ -47,16 +47,21 @@ h3 span { display: none; }
 .right h3 { text-align: center; }
 
 .signature {
+  position: relative;
+  grid-row: -2;
   align-self: end;
   justify-self: end;
   width: 14rem;
-  margin-top: 1.2rem;
+  margin-top: 1.6rem;
   border-top: 1px solid #b9ad90;
   color: var(--faded-ink);
   font-size: 0.75rem;
   font-style: italic;
   text-align: right;
 }
+
+.signature svg { position: absolute; right: 100%; bottom: -0.3rem; width: 3rem; margin-right: 0.6rem; rotate: -8deg; }
+.signature circle { fill: var(--nation); stroke: var(--nation); }
 
 .measure { container-type: inline-size; }
 

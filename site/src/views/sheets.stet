@@ -1,6 +1,7 @@
 // The two copies of a draft as sheets of paper. The caller draws the words.
 import ../rules/article { Article, Side, Word }
 import ../rules/typeset { Paper }
+import ./sprites
 
 const numerals: List<Text> = ["I", "II", "III", "IV"]
 
@@ -23,11 +24,29 @@ pub view Sheets(passage_count: Size, passage: view(Size, Side)) {
             passage(index, side)
           </div>
         }
-        <div class="signature" aria-hidden="true">
-          if side == :left { "For the Republic" } else { "For the Grand Duchy" }
-        </div>
+        <Signature side={side}/>
       </section>
     }
+  </div>
+}
+
+view Signature(side: Side) {
+  <div class="signature" aria-hidden="true">
+    <svg viewBox="-36 -36 72 72">
+      <circle
+        r="31"
+        stroke-width="8"
+        stroke-linecap="round"
+        pathLength="20"
+        stroke-dasharray="0 1"
+      />
+      if side == :left {
+        <g transform="translate(-2 17)"><sprites.Goat/></g>
+      } else {
+        <g transform="translate(3 12) scale(0.8)"><sprites.Whale/></g>
+      }
+    </svg>
+    if side == :left { "For the Republic" } else { "For the Grand Duchy" }
   </div>
 }
 
