@@ -1,4 +1,5 @@
 // One Comma Apart, a proofreading game. This file chooses the screen.
+import widgets/dialog
 import ./game
 import ./views/bar { Bar }
 import ./views/reading { Reading }
@@ -16,5 +17,6 @@ view Page() {
     } else {
       <button on.click={game.begin()}>"Open the summit"</button>
     }
+    <dialog.ConfirmDialog/>
   </div>
 }

@@ -1,5 +1,6 @@
 // The page's state: the summit in progress, and what's saved between visits.
 import storage
+import widgets/dialog
 import ./rules/dossier { Dossier }
 import ./rules/marking { Mark }
 import ./rules/summit { Summit }
@@ -37,6 +38,18 @@ pub fn hand_in() {
 
 pub fn advance() {
   if edit @summit is some(summit) { summit.advance(paper_for_window(), @dossier) }
+}
+
+pub action ask_to_forget() {
+  skip if running
+
+  is_sure = await dialog.confirm(
+    "Feed your dossier to a goat?",
+    detail: "The typists will forget everything that they know about your blind spots.",
+    accept: "Feed the goat",
+    is_destructive: true,
+  )
+  if is_sure { @saved_dossier.set(Dossier {}) }
 }
 
 pub fn call_recess() { @is_in_recess = @is_reading }

@@ -1,12 +1,12 @@
 // The mistakes that a typist can make in one word. A word includes its punctuation.
 import json { Json }
 
-pub table Kind   | label: Str        | singular: Str {
-  comma          | "Changed commas"  | "changed comma"
-  doubled_word   | "Doubled words"   | "doubled word"
-  swapped_digits | "Swapped digits"  | "pair of swapped digits"
-  dropped_letter | "Dropped letters" | "dropped letter"
-  dropped_word   | "Dropped words"   | "dropped word"
+pub table Kind   | label: Str {
+  comma          | "Changed commas"
+  doubled_word   | "Doubled words"
+  swapped_digits | "Swapped digits"
+  dropped_letter | "Dropped letters"
+  dropped_word   | "Dropped words"
 }
 
 pub Kind is Json

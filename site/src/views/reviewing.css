@@ -1,5 +1,8 @@
 .report { display: grid; grid-template-columns: 20rem minmax(0, 1fr); gap: clamp(0.75rem, 2vw, 1.75rem); align-items: start; }
 
+.stack { --gap: 0.7rem; }
+.outlook { font-style: italic; text-align: center; text-wrap: balance; }
+
 h2 { margin-block: 1.4rem 0.6rem; color: var(--chalk-faded); font-size: 1.1rem; font-style: italic; font-weight: 400; }
 
 @media (width < 760px) {

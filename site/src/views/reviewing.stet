@@ -2,6 +2,7 @@
 import icons { Icon }
 import ../game
 import ../rules/summit { Summit, draft_count }
+import ./blind_spots
 import ./corrections { Corrections }
 import ./newspaper { Newspaper }
 import ./scorecard { Scorecard }
@@ -12,12 +13,18 @@ pub view Reviewing(summit: Summit) {
 
   <main>
     <div class="report">
-      <Scorecard score={verdict.score}>
-        <button class="seal" on.click={game.advance()}>
-          if summit.draft_number() == draft_count { "Close the summit" } else { "Next draft" }
-          <Icon name={icons.arrow_right}/>
-        </button>
-      </Scorecard>
+      <div class="stack">
+        <Scorecard score={verdict.score}>
+          <button class="seal" on.click={game.advance()}>
+            if summit.draft_number() == draft_count { "Close the summit" } else { "Next draft" }
+            <Icon name={icons.arrow_right}/>
+          </button>
+        </Scorecard>
+        if summit.draft_number() < draft_count {
+          <p class="outlook">{blind_spots.outlook(game.dossier)}</p>
+        }
+        <blind_spots.DossierButton/>
+      </div>
       <Newspaper verdict={verdict} edition={summit.draft_number()}>
         <Strait troubles={summit.incidents().map(it => it.topic)}/>
       </Newspaper>

@@ -1,0 +1,104 @@
+import json
+import test_tabs { BrowserTab, css, open_tab }
+import ../player { differences, mark_all, open_summit, submit }
+import ../rules/dossier { Sighting }
+
+with test_tabs
+
+fn plant_dossier(tab: BrowserTab, sightings: List<Sighting>) {
+  tab.store(:local, "dossier", json.encode(Dossier { sightings }))
+}
+
+fn saved_dossier(tab: BrowserTab) -> Dossier {
+  json.try_decode<Dossier>(tab.stored(:local, "dossier") else "")
+    else panic("it should be readable")
+}
+
+fn open_dossier_of(sightings: List<Sighting>) -> BrowserTab {
+  tab = open_summit()
+  submit(tab)
+  plant_dossier(tab, sightings)
+  tab.click("Your dossier")
+  tab
+}
+
+test "the chart counts misses by kind and by place, and gives the odds" {
+  tab = open_dossier_of([
+    Sighting { kind: :comma, zone: :start, was_missed: false },
+    Sighting { kind: :dropped_letter, zone: :end, was_missed: true },
+    Sighting { kind: :dropped_letter, zone: :end, was_missed: true },
+    Sighting { kind: :dropped_letter, zone: :end, was_missed: false },
+  ])
+  expect tab.texts(css(".cell")).join("|") == "0 of 1|–|–|–|–|–|–|–|–|–|–|2 of 3|–|–|–"
+
+  // The weights are 225 for commas and the start, 662 for letters and the end, and otherwise 350.
+  expect tab.texts(css(".kind-odds")) == ["12%", "18%", "18%", "34%", "18%"]
+  expect tab.texts(css(".zone-odds")) == ["18%", "28%", "54%"]
+  expect tab.texts(css("dialog .outlook"))
+    == ["Expect more dropped letters, and more slips at the end of a line."]
+}
+
+test "the dossier is only destroyed if the player confirms it" {
+  tab = open_dossier_of([Sighting { kind: :comma, zone: :start, was_missed: true }])
+  tab.click("Feed it to a goat")
+  tab.click("Cancel")
+  expect saved_dossier(tab).sightings.size == 1
+
+  tab.click("Feed it to a goat")
+  tab.click("Feed the goat")
+  expect saved_dossier(tab).sightings.is_empty() and tab.is_disabled("Feed it to a goat")
+  expect tab.texts(css(".kind-odds")) == ["20%", "20%", "20%", "20%", "20%"]
+}
+
+test "two tabs that play at once both add to the dossier, which outlasts a reload" {
+  careless = open_summit()
+  careful = open_summit()
+  missed = differences(careless).size
+  caught = differences(careful).size
+  mark_all(careful, "right")
+  submit(careless)
+  submit(careful)
+  careless.reload()
+  expect saved_dossier(careless).tally(_ => true) == Tally { caught, missed }
+}
+
+test "the drafts that the page deals follow the saved dossier" {
+  set_time_limit(2m)
+  sightings = Kind.all.flat_map(kind => {
+    is_weak = kind == :doubled_word
+    List.filled(12, Sighting {
+      kind,
+      zone: if is_weak { :end } else { :start },
+      was_missed: is_weak,
+    })
+  })
+
+  tab = open_tab("/")
+  var notes = List<Text>()
+  for _ in 0..3 {
+    plant_dossier(tab, sightings)
+    tab.click("Open the summit")
+    for round in 0..6 {
+      if round > 0 { tab.click("Next draft") }
+      submit(tab)
+      notes.extend(tab.texts(css(".notes .missed")))
+      plant_dossier(tab, sightings)
+    }
+
+    tab.reload()
+  }
+
+  // With no dossier, these would be a fifth and a third.
+  expect notes.count(note => note.contains("typed twice")) * 2 > notes.size
+  expect notes.count(note => note.contains("end of the line")) * 2 > notes.size
+}
+
+test "a damaged dossier, or storage that's full, doesn't stop the game" {
+  tab = open_tab("/")
+  tab.store(:local, "dossier", `{"sightings":[{"kind":"semicolon"}]}`)
+  tab.set_storage_full(each(false, true))
+  tab.click("Open the summit")
+  submit(tab)
+  tab.click("Next draft")
+  expect tab.is_visible("Draft 2 of 6")
+}
