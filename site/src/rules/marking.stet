@@ -1,8 +1,12 @@
 // Judges the player's marks on one article.
-import ./article { Alteration, Article, Side }
+import ./article { Alteration, Article, Side, Word }
 
 // The word that the player picked, and the copy that they picked it in.
 pub data Mark { side: Side, place: Size, is_repeat: Bool = false }
+
+pub fn mark_on(word: Word, side: Side) -> Mark {
+  Mark { side, place: word.place, is_repeat: word.is_repeat }
+}
 
 pub data Review { caught: List<Alteration>, missed: List<Alteration>, false_alarms: List<Size> }
 

@@ -28,7 +28,7 @@ view CorrectedPassage(
 ) {
   <Lines paper={paper} article={article} side={side}>
     view word(word) {
-      is_marked = marks.has(Mark { side, place: word.place, is_repeat: word.is_repeat })
+      is_marked = marks.has(marking.mark_on(word, side))
       <span
         class="word"
         class.marked={is_marked}

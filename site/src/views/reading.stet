@@ -2,17 +2,23 @@
 import icons { Icon }
 import widgets/dialog
 import ../game
-import ../rules/article { Side }
 import ../rules/desk { Desk }
-import ../rules/marking { Mark }
-import ./sheets { Lines, Sheets }
+import ./pencil { Markable }
+import ./sheets { Sheets }
 
 pub view Reading(desk: Desk) {
   // The copies are covered in a recess, since the clock has stopped.
-  <main class.covered={game.is_in_recess}>
+  <main class.covered={game.is_in_recess} tabindex="-1" autofocus>
     <Sheets passage_count={desk.draft.passages.size}>
       view passage(index, side) {
-        <MarkablePassage desk={desk} index={index} side={side}/>
+        <Markable
+          id="copy-{side.name}-{index}"
+          paper={desk.draft.paper}
+          article={desk.draft.passages[index].article}
+          side={side}
+          marks={desk.marks[index]}
+          on.toggle={game.toggle(index, value)}
+        />
       }
     </Sheets>
   </main>
@@ -20,28 +26,18 @@ pub view Reading(desk: Desk) {
   if game.is_in_recess { <Recess/> }
 }
 
-view MarkablePassage(desk: Desk, index: Size, side: Side) {
-  <Lines paper={desk.draft.paper} article={desk.draft.passages[index].article} side={side}>
-    view word(word) {
-      mark = Mark { side, place: word.place, is_repeat: word.is_repeat }
-      <button
-        class="word plain"
-        aria-pressed={desk.marks[index].has(mark)}
-        on.click={game.toggle(index, mark)}
-      >
-        <span>{word.text}</span>
-      </button>
-    }
-  </Lines>
-}
-
 view HandIn(mark_count: Int) {
   <footer>
-    if mark_count == 0 {
-      <p>"Mark any word where the copies differ. If they agree, sign."</p>
-    } else {
-      <p>"There may be more. Pick a marked word again to rub it out."</p>
-    }
+    <p>
+      if mark_count == 0 {
+        "Mark each difference in either copy. If there are none, sign."
+      } else {
+        "There may be more. Pick a marked word again to rub it out."
+      }
+      <span class="keys">
+        "Tab and the arrows move · Space marks · Ctrl or ⌘ with Enter hands in · P pauses"
+      </span>
+    </p>
     <button class="seal" class.brass={mark_count == 0} on.click={game.hand_in()}>
       if mark_count == 0 {
         <Icon name={icons.feather}/> "They agree: sign"

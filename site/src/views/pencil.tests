@@ -1,0 +1,48 @@
+import test_tabs { css, role }
+import ../player { differences, open_summit, word_at }
+
+test "the arrows move along a line, and to the word straight above or below" {
+  // No goat shall board the morning ferry      (0 to 6)
+  // unless it is carrying a ticket.            (7 to 12)
+  lines = Paper.wide.lines(
+    Article("No goat shall board the morning ferry unless it is carrying a ticket."),
+    :left,
+  )
+  expect cursor_after("ArrowRight", 6, lines) == 7 and cursor_after("ArrowLeft", 7, lines) == 6
+  expect cursor_after("ArrowDown", 3, lines) == 10 and cursor_after("ArrowDown", 6, lines) == 12
+  expect cursor_after("ArrowUp", 11, lines) == 4 and cursor_after("End", 2, lines) == 12
+  expect cursor_after("ArrowUp", 2, lines) is none and cursor_after("ArrowDown", 9, lines) is none
+  expect cursor_after("x", 2, lines) is none
+}
+
+test "a draft can be marked and handed in from the keyboard" with test_tabs {
+  tab = open_summit()
+  found = differences(tab)
+  for passage in 0..2 {
+    tab.press("tab")
+    expect tab.is_focused(word_at(tab, "left", passage, 0))
+    for difference in found.filter(it => it.passage == passage) {
+      tab.press("home")
+      for _ in 0..difference.left { tab.press("right") }
+      tab.press("space")
+    }
+  }
+
+  tab.press("ctrl+enter")
+  expect tab.texts(css(".stamp")) == ["Well spotted"]
+
+  // A key that comes just too late doesn't skip the review.
+  tab.press("enter")
+  tab.press("ctrl+enter")
+  expect tab.is_focused(css(".stamp"))
+}
+
+test "P calls a recess, after which the cursor is where it was" with test_tabs {
+  tab = open_summit()
+  tab.press("tab")
+  tab.press("right")
+  tab.press("p")
+  expect tab.is_visible(role(:dialog, "Recess"))
+  tab.press("escape")
+  expect tab.is_focused(word_at(tab, "left", 0, 1))
+}
