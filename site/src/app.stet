@@ -3,6 +3,7 @@ import widgets/dialog
 import widgets/shortcuts
 import ./game
 import ./views/bar { Bar }
+import ./views/farewell { Farewell }
 import ./views/reading { Reading }
 import ./views/reviewing { Reviewing }
 
@@ -37,10 +38,10 @@ view Page() {
       match summit.stage {
         :reading(desk) => <Reading desk={desk}/>
         :reviewing => <Reviewing summit={summit}/>
-        :over => <p>"{summit.points()} points"</p>
+        :over => <Farewell summit={summit}/>
       }
     } else {
-      <button on.click={game.begin()}>"Open the summit"</button>
+      <button on.click={game.begin(:brisk)}>"Open the summit"</button>
     }
     <dialog.ConfirmDialog/>
   </div>

@@ -1,9 +1,10 @@
 // The page's state: the summit in progress, and what's saved between visits.
 import storage
 import widgets/dialog
+import ./rules/career { Bests }
 import ./rules/dossier { Dossier }
 import ./rules/marking { Mark }
-import ./rules/summit { Summit }
+import ./rules/summit { Pace, Summit }
 import ./rules/typeset { Paper }
 
 // Below this many pixels, the style sheets stack the copies. They have the same number.
@@ -13,7 +14,10 @@ pub var summit: Summit? = none
 pub var is_in_recess = false
 
 live saved_dossier = storage.slot("dossier", Dossier {})
+live saved_bests = storage.slot("bests", Bests {})
+
 pub live dossier = @saved_dossier.value
+pub live bests = @saved_bests.value
 pub live is_reading = @summit is some(summit) and summit.stage is :reading(_)
 
 // A draft keeps the paper that it was dealt on, so its lines don't move if the window is resized.
@@ -21,8 +25,8 @@ fn paper_for_window() -> Paper {
   if Window.size().0 < narrowest_for_two_sheets { :narrow } else { :wide }
 }
 
-pub fn begin() {
-  @summit = Summit(Random.below(1 << 53), :brisk, paper_for_window(), @dossier)
+pub fn begin(pace: Pace) {
+  @summit = Summit(Random.below(1 << 53), pace, paper_for_window(), @dossier)
 }
 
 pub fn toggle(passage: Size, mark: Mark) {
@@ -30,11 +34,12 @@ pub fn toggle(passage: Size, mark: Mark) {
 }
 
 pub fn hand_in() {
-  if edit @summit is some(summit) {
-    sightings = summit.hand_in()
-    @saved_dossier.change(it => it.record(sightings))
-  }
+  sightings = if edit @summit is some(summit) { summit.hand_in() } else { return }
+  @saved_dossier.change(it => it.record(sightings))
+  if @summit is some(summit) and summit.is_complete() { record_best(summit.pace, summit.points()) }
 }
+
+fn record_best(pace: Pace, points: Int) { @saved_bests.change(it => it.record(pace, points)) }
 
 pub fn advance() {
   if edit @summit is some(summit) { summit.advance(paper_for_window(), @dossier) }

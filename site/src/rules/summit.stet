@@ -107,4 +107,8 @@ pub fn Summit.caught(self) -> Int { @verdicts.sum(it => it.score.caught) }
 
 pub fn Summit.missed(self) -> Int { @verdicts.sum(it => it.score.missed) }
 
+pub fn Summit.false_alarms(self) -> Int { @verdicts.sum(it => it.score.false_alarms) }
+
+pub fn Summit.is_complete(self) -> Bool { @verdicts.size == draft_count }
+
 pub fn Summit.incidents(self) -> List<Incident> { @verdicts.flat_map(incidents.caused_by) }

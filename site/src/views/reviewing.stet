@@ -1,7 +1,7 @@
 // The screen that follows a draft, and shows what came of it.
 import icons { Icon }
 import ../game
-import ../rules/summit { Summit, draft_count }
+import ../rules/summit { Summit }
 import ./blind_spots
 import ./corrections { Corrections }
 import ./newspaper { Newspaper }
@@ -16,11 +16,11 @@ pub view Reviewing(summit: Summit) {
       <div class="stack">
         <Scorecard score={verdict.score}>
           <button class="seal" on.click={game.advance()}>
-            if summit.draft_number() == draft_count { "Close the summit" } else { "Next draft" }
+            if summit.is_complete() { "Close the summit" } else { "Next draft" }
             <Icon name={icons.arrow_right}/>
           </button>
         </Scorecard>
-        if summit.draft_number() < draft_count {
+        if not summit.is_complete() {
           <p class="outlook">{blind_spots.outlook(game.dossier)}</p>
         }
         <blind_spots.DossierButton/>

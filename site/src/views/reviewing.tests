@@ -1,5 +1,6 @@
 import test_tabs { BrowserTab, css, wait }
 import ../player { differences, mark, mark_all, open_summit, skip_to, submit, word_at, words }
+import ../rules/summit { draft_count }
 
 with test_tabs
 

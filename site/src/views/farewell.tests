@@ -1,0 +1,51 @@
+import test_tabs { BrowserTab, css }
+import ../player { differences, mark_all, open_summit, submit }
+
+with test_tabs
+
+// Plays every draft, and returns how many differences each had. The clock runs out on none.
+fn play(tab: BrowserTab, is_careful: fn(Int) -> Bool) -> List<Int> {
+  var counts = List<Int>()
+  for round in 0..6 {
+    counts.push(differences(tab).size)
+    if is_careful(round) { mark_all(tab, "right") }
+    submit(tab)
+    tab.click(if round < 5 { "Next draft" } else { "Close the summit" })
+  }
+
+  counts
+}
+
+test "the minutes, the total and the headlines agree with what was played" {
+  tab = open_summit()
+  counts = play(tab, round => round % 2 == 1)
+
+  var cells = List<Text>(), total = 0, all_caught = 0
+  for round, count in counts {
+    caught = if round % 2 == 1 { count } else { 0 }
+    points = if count == 0 { 250 } else if caught > 0 { 100 * count + 100 } else { -50 * count }
+    cells.extend(["{round + 1}", "{caught}", "{count - caught}", "0", points_text(points)])
+    total += points
+    all_caught += caught
+  }
+
+  expect tab.texts(css("tbody :is(td, th)")) == cells
+  expect tab.count(css(".headlines li")) == counts.sum() - all_caught
+  expect tab.texts(css(".points b")) == [points_text(total)]
+  expect tab.texts(css(".summary"))[0].starts_with(
+    "You caught {all_caught} of {counts.sum()} alterations, for {points_text(total)} points."
+  )
+}
+
+test "a perfect summit makes an ambassador, and its points stay the best" {
+  tab = open_summit()
+  best = play(tab, _ => true).sum(count => if count == 0 { 250 } else { 100 * count + 100 })
+  expect tab.is_visible("Ambassador Extraordinary") and tab.count(css(".headlines")) == 0
+  expect tab.has_text(css(".summary"), "That's your best at this pace.")
+
+  tab.click("Open another summit")
+  expect tab.is_visible("Draft 1 of 6") and tab.texts(css(".points b")) == ["0"]
+  _ = play(tab, _ => false)
+  expect tab.is_visible("Consul to a Small Rock")
+  expect tab.has_text(css(".summary"), "Your best at this pace is {points_text(best)}.")
+}
