@@ -4,6 +4,9 @@
   <meta charset="utf-8">
   <meta name="viewport" content="width=device-width, initial-scale=1">
   <title>One Comma Apart</title>
+  <meta name="description" content="Compare two copies of an absurd treaty, and learn which tiny alterations slip past your proofreading.">
+  <meta name="theme-color" content="#0f2d29">
+  <link rel="icon" href="/icon.svg">
   %SCRIPTS%
   %STYLES%
 </head>

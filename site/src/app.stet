@@ -6,6 +6,7 @@ import ./views/bar { Bar }
 import ./views/farewell { Farewell }
 import ./views/reading { Reading }
 import ./views/reviewing { Reviewing }
+import ./views/welcome { Welcome }
 
 type Shortcut = pause | hand_in
 
@@ -41,7 +42,7 @@ view Page() {
         :over => <Farewell summit={summit}/>
       }
     } else {
-      <button on.click={game.begin(:brisk)}>"Open the summit"</button>
+      <Welcome/>
     }
     <dialog.ConfirmDialog/>
   </div>

@@ -15,9 +15,11 @@ pub var is_in_recess = false
 
 live saved_dossier = storage.slot("dossier", Dossier {})
 live saved_bests = storage.slot("bests", Bests {})
+live saved_pace = storage.slot("pace", Pace.brisk)
 
 pub live dossier = @saved_dossier.value
 pub live bests = @saved_bests.value
+pub live pace = @saved_pace.value
 pub live is_reading = @summit is some(summit) and summit.stage is :reading(_)
 
 // A draft keeps the paper that it was dealt on, so its lines don't move if the window is resized.
@@ -25,8 +27,10 @@ fn paper_for_window() -> Paper {
   if Window.size().0 < narrowest_for_two_sheets { :narrow } else { :wide }
 }
 
-pub fn begin(pace: Pace) {
-  @summit = Summit(Random.below(1 << 53), pace, paper_for_window(), @dossier)
+pub fn choose_pace(chosen: Pace) { @saved_pace.set(chosen) }
+
+pub fn begin() {
+  @summit = Summit(Random.below(1 << 53), @pace, paper_for_window(), @dossier)
 }
 
 pub fn toggle(passage: Size, mark: Mark) {

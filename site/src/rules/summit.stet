@@ -1,4 +1,5 @@
 // One game: six drafts, each of which is read, handed in and reviewed.
+import json { Json }
 import random { Rng }
 import ./clauses { Clause }
 import ./desk { Desk }
@@ -15,6 +16,8 @@ pub table Pace | label: Str  | seconds_per_article: Int {
   brisk        | "Brisk"     | 35
   crisis       | "Crisis"    | 18
 }
+
+pub Pace is Json
 
 // How many articles each draft has. It has no more alterations than that.
 const lengths: List<Size> = [2, 2, 3, 3, 4, 4]

@@ -54,7 +54,7 @@ view Appointment(summit: Summit) {
       </p>
     </div>
     <div class="stack">
-      <button class="seal" on.click={game.begin(summit.pace)}>"Open another summit"</button>
+      <button class="seal" on.click={game.begin()}>"Open another summit"</button>
       <button on.click={game.walk_out()}>"Change the pace"</button>
     </div>
   </div>
