@@ -1,5 +1,5 @@
-import test_tabs { css }
-import ./player { differences, open_summit, word_at }
+import test_tabs { BrowserTab, css, open_blank_tab }
+import ./player { differences, open_summit, submit, word_at }
 
 with test_tabs
 
@@ -20,4 +20,68 @@ test "a mark shows on its own word alone, and a second click rubs it out" {
   tab.click(word)
   expect tab.count(css("[aria-pressed=true]")) == 0
   expect tab.is_visible("They agree: sign")
+}
+
+fn open_sized(width: Int, height: Int) -> BrowserTab {
+  tab = open_blank_tab()
+  tab.resize(width, height)
+  tab.visit("/")
+  tab
+}
+
+fn expect_fit(tab: BrowserTab) {
+  expect not tab.overflows_horizontally(css("html"))
+  for side in ["left", "right"] {
+    column = tab.bounding_boxes(css(".{side} .measure"))[0]
+    for word in tab.bounding_boxes(css(".lines.{side} .word > span")) {
+      expect word.x + word.width <= column.x + column.width + 2.0
+    }
+  }
+}
+
+test "every screen fits the window, and no line runs off its sheet" {
+  set_time_limit(3m)
+
+  width = each(360, 768, 1280)
+  tab = open_sized(width, 700)
+  expect_fit(tab)
+  tab.click("Open the summit")
+  for _ in 0..6 {
+    expect_fit(tab)
+    submit(tab)
+    expect_fit(tab)
+    tab.click("Carry on")
+  }
+
+  expect not tab.overflows_horizontally(css("html"))
+  card = tab.bounding_box(css(".paper:has(table)"))
+  table = tab.bounding_box(css("table"))
+  expect table.x + table.width <= card.x + card.width
+}
+
+test "on a phone, each article lies above its twin, and each screen starts at the top" {
+  tab = open_sized(390, 640)
+  tab.click("Open the summit")
+  submit(tab)
+  tab.click("Carry on")
+  left = tab.bounding_boxes(css(".left .passage"))
+  right = tab.bounding_boxes(css(".right .passage"))
+  bar = tab.bounding_box(css(".room > header"))
+  expect bar.y + bar.height <= left[0].y < 100.0
+  expect left[0].y < right[0].y < left[1].y < right[1].y
+}
+
+test "a double click that opens a draft doesn't sign it too" {
+  tab = open_sized(1280, 800)
+  tab.click("Open the summit")
+  submit(tab)
+  tab.scroll_by(css("html"), 0.0, 5000.0)
+  clicked = tab.bounding_box("Carry on")
+  tab.double_click("Carry on")
+  expect tab.is_visible("Draft 2 of 6") and tab.bounding_box("They agree: sign").overlaps(clicked)
+}
+
+test "clicking at random breaks nothing" {
+  set_time_limit(2m)
+  open_summit().run_random_steps(80)
 }

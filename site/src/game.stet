@@ -7,8 +7,8 @@ import ./rules/marking { Mark }
 import ./rules/summit { Pace, Summit }
 import ./rules/typeset { Paper }
 
-// Below this many pixels, the style sheets stack the copies. They have the same number.
-const narrowest_for_two_sheets = 760
+// In a window of fewer pixels than this, long lines would need type too small to read a comma in.
+const least_width_for_wide_paper = 1000
 
 pub var summit: Summit? = none
 pub var is_in_recess = false
@@ -24,7 +24,7 @@ pub live is_reading = @summit is some(summit) and summit.stage is :reading(_)
 
 // A draft keeps the paper that it was dealt on, so its lines don't move if the window is resized.
 fn paper_for_window() -> Paper {
-  if Window.size().0 < narrowest_for_two_sheets { :narrow } else { :wide }
+  if Window.size().0 < least_width_for_wide_paper { :narrow } else { :wide }
 }
 
 pub fn choose_pace(chosen: Pace) { @saved_pace.set(chosen) }
@@ -72,7 +72,6 @@ pub fn walk_out() {
 
 task run_clock {
   run while @is_reading and not @is_in_recess
-  restart on @summit?.draft_number()
 
   var last_tick = Clock.monotonic()
   loop {

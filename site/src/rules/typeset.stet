@@ -14,10 +14,10 @@ pub fn Paper.ems(self, side: Side) -> Int {
 }
 
 // The thirds of a line.
-pub table Zone | label: Str {
-  start        | "Start"
-  middle       | "Middle"
-  end          | "End"
+pub table Zone | label: Str | phrase: Str {
+  start        | "Start"    | "at the start"
+  middle       | "Middle"   | "in the middle"
+  end          | "End"      | "at the end"
 }
 
 pub Zone is Json

@@ -17,9 +17,9 @@ const odds_top = heading_height + 5 * cell_height
 pub fn outlook(file: Dossier) -> Text {
   match (file.weakest_kind(), file.weakest_zone()) {
     (some(kind), some(zone)) =>
-      "Expect more {kind.label.lower_ascii()}, and more slips at the {zone.name} of a line."
+      "Expect more {kind.label.lower_ascii()}, and more slips {zone.phrase} of a line."
     (some(kind), none) => "Expect more {kind.label.lower_ascii()}."
-    (none, some(zone)) => "Expect more slips at the {zone.name} of a line."
+    (none, some(zone)) => "Expect more slips {zone.phrase} of a line."
     (none, none) => "The typists know of no weakness. They are watching."
   }
 }
@@ -33,7 +33,7 @@ pub view BlindSpots(file: Dossier) {
     <p class="outlook">{outlook(file)}</p>
     <Chart file={file}/>
     <p class="key">
-      "Each square counts your misses, out of the last {dossier.memory} alterations at most. "
+      "The squares count your misses in each third of a line, over the last {dossier.memory} alterations. "
       "The odds are what the typists will aim for next."
     </p>
   </div>
@@ -44,7 +44,7 @@ view Chart(file: Dossier) {
   live zone_odds = percentages(file.zone_weights())
 
   <svg viewBox="0 0 {odds_left + 56} {odds_top + 28}" role="group" aria-label="Your misses">
-    <text class="heading label" x={label_width - 10} y="13">"Place on line"</text>
+    <text class="heading label" x={label_width - 10} y="13">"You missed"</text>
     <text class="heading" x={odds_left + 30} y="13">"Odds"</text>
     <text class="heading label" x={label_width - 10} y={odds_top + 16}>"Odds"</text>
     for column, zone in Zone.all key column {

@@ -9,6 +9,10 @@ h2 { font-size: 1.25rem; }
 .title { color: var(--wax); font-size: clamp(1.8rem, 4vw, 2.7rem); line-height: 1.15; }
 .summary { margin-top: 0.5rem; font-weight: 700; }
 
+.stack button { width: 100%; }
+.paper :global(table) { --row-background: var(--paper); }
+.paper :global(:is(th, td)) { padding: 0.3rem 0.25rem; background: var(--paper); font-size: 0.9rem; }
+
 .headlines { padding-left: 1.1rem; font-family: var(--printed); }
 .headlines li { margin: 0; }
 

@@ -74,20 +74,20 @@ fn minute(draft: Int, verdict: Verdict) -> Minute {
   }
 }
 
-fn figure_column(field: Str, label: Str) -> data_table.Column {
-  data_table.column(field, label, sortable: false, numeric: true)
+fn figure_column(field: Str, label: Str, width: data_table.Width = 60) -> data_table.Column {
+  data_table.column(field, label, sortable: false, width: width, numeric: true)
 }
 
 view Minutes(verdicts: List<Verdict>) {
   live rows = List.filled_by(verdicts.size, i => minute(i + 1, verdicts[i]))
   live columns = [
-    data_table.column("draft", "Draft", sortable: false),
+    figure_column("draft", "Draft", width: 48),
     figure_column("caught", "Caught"),
     figure_column("missed", "Missed"),
-    figure_column("false_alarms", "False alarms"),
+    figure_column("false_alarms", "False alarms", width: 92),
     figure_column("points", "Points"),
   ]
-  live table = data_table.table(@rows, row => "{row.draft}", @columns, is_paged: false)
+  live table = data_table.table(@rows, row => "{row.draft}", @columns)
 
   <data_table.Table table={@table} label="The minutes" cards={false}>
     view cell(row, field) {

@@ -9,9 +9,9 @@ import ./sheets { article_name }
 const quiet_news: List<(Text, Text)> = [
   ("Nothing happens", "Experts call it the finest day for diplomacy in living memory."),
   ("Goat eats grass", "The grass was its own, and no treaty was involved."),
-  ("Ferry arrives", "Passengers got off. Others, we understand, got on."),
+  ("Document contains words", "The same words, we understand, as another document."),
   ("Fish unavailable for comment", "Our war correspondent has been moved to the gardening page."),
-  ("Calm drags on", "The navy has been repainted, for something to do."),
+  ("No fresh outrage", "The navy has been repainted, for something to do."),
   ("Editor begs for scandal", "“One comma,” he said. “I'm not asking for much.”"),
 ]
 

@@ -1,5 +1,7 @@
 .report { display: grid; grid-template-columns: 20rem minmax(0, 1fr); gap: clamp(0.75rem, 2vw, 1.75rem); align-items: start; }
 
+.stack > :global(button) { align-self: center; justify-self: center; }
+.onward { display: flex; margin: 1.2rem 0 0 auto; }
 .stack { --gap: 0.7rem; }
 .outlook { font-style: italic; text-align: center; text-wrap: balance; }
 

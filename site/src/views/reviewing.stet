@@ -31,5 +31,8 @@ pub view Reviewing(summit: Summit) {
     </div>
     <h2>"The copies, corrected"</h2>
     <Corrections verdict={verdict}/>
+    <button class="chalk onward" on.click={game.advance()}>
+      "Carry on" <Icon name={icons.arrow_right}/>
+    </button>
   </main>
 }

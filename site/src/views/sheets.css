@@ -17,7 +17,7 @@
   box-shadow: var(--lift);
 }
 
-.sheet.left { --sheet: #f1ead6; --nation: var(--bleat); font-family: var(--typed); }
+.sheet.left { --sheet: #f1ead6; --nation: #c4935f; font-family: var(--typed); }
 .sheet.right { --sheet: #fdfaf2; --nation: #6f97bd; font-family: var(--printed); }
 
 h2 {
