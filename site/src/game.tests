@@ -10,6 +10,8 @@ test "the clock counts down, and starts afresh for the next draft" {
   expect clock(tab) == ["1:10"]
   wait(12.5s)
   expect clock(tab) == ["0:58"] and tab.count(css(".urgent")) == 0
+  swept = (tab.attribute(css(".sweep"), "stroke-dasharray") else "").cut(' ').0.to_float() else 0.0
+  expect 82.0 < swept < 82.5  // 57.5 of the 70 seconds are left.
   wait(48s)
   expect clock(tab) == ["0:10"] and tab.count(css(".urgent")) == 1
 

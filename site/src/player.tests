@@ -9,7 +9,7 @@ pub fn open_summit() -> BrowserTab {
 }
 
 // `side` is "left" or "right", and articles count from zero.
-fn passage_selector(side: Str, passage: Int) -> Text {
+pub fn passage_selector(side: Str, passage: Int) -> Text {
   ".sheet.{side} > .passage:nth-of-type({passage + 1})"
 }
 

@@ -30,6 +30,10 @@ test "the chart counts misses by kind and by place, and gives the odds" {
     Sighting { kind: :dropped_letter, zone: :end, was_missed: false },
   ])
   expect tab.texts(css(".cell")).join("|") == "0 of 1|–|–|–|–|–|–|–|–|–|–|2 of 3|–|–|–"
+  expect tab.attribute(css(".cell.clear .heat"), "opacity") == "0"
+  expect (tab.attribute(css(".cell[aria-label$='2 of 3'] .heat"), "opacity") else "").starts_with(
+    "0.66"
+  )
 
   // The weights are 225 for commas and the start, 662 for letters and the end, and otherwise 350.
   expect tab.texts(css(".kind-odds")) == ["12%", "18%", "18%", "34%", "18%"]
@@ -62,29 +66,28 @@ test "two tabs that play at once both add to the dossier, which outlasts a reloa
   expect saved_dossier(careless).tally(_ => true) == Tally { caught, missed }
 }
 
-test "the drafts that the page deals follow the saved dossier" {
+test "both the first draft and the next follow the saved dossier" {
   set_time_limit(2m)
+
+  round = each(0, 1)
   sightings = Kind.all.flat_map(kind => {
     is_weak = kind == :doubled_word
-    List.filled(12, Sighting {
-      kind,
-      zone: if is_weak { :end } else { :start },
-      was_missed: is_weak,
-    })
+    zone = if is_weak { Zone.end } else { Zone.start }
+    List.filled(12, Sighting { kind, zone, was_missed: is_weak })
   })
 
   tab = open_tab("/")
   var notes = List<Text>()
-  for _ in 0..3 {
+  while notes.size < 20 {
     plant_dossier(tab, sightings)
     tab.click("Open the summit")
-    for round in 0..6 {
-      if round > 0 { tab.click("Next draft") }
+    submit(tab)
+    if round == 1 {
+      tab.click("Next draft")
       submit(tab)
-      notes.extend(tab.texts(css(".notes .missed")))
-      plant_dossier(tab, sightings)
     }
 
+    notes.extend(tab.texts(css(".notes .missed")))
     tab.reload()
   }
 

@@ -49,3 +49,18 @@ test "a perfect summit makes an ambassador, and its points stay the best" {
   expect tab.is_visible("Consul to a Small Rock")
   expect tab.has_text(css(".summary"), "Your best at this pace is {points_text(best)}.")
 }
+
+test "a false alarm is in the minutes, and costs the player the top posting" {
+  tab = open_summit()
+  for round in 0..6 {
+    is_clean = differences(tab).is_empty()
+    mark_all(tab, "left")
+    if is_clean { tab.click(player.word_at(tab, "left", 0, 0)) }
+    submit(tab)
+    tab.click(if round < 5 { "Next draft" } else { "Close the summit" })
+  }
+
+  rows = tab.texts(css("tbody :is(td, th)")).chunks(5).list().map(row => row[1..].join(" "))
+  expect rows.has("0 0 1 −40")
+  expect tab.count(css(".title")) == 1 and not tab.is_visible("Ambassador Extraordinary")
+}

@@ -84,3 +84,50 @@ test "with nothing missed, there's no news" {
   submit(tab)
   expect tab.count(css(".incident")) == 0 and tab.is_visible("Nothing happens")
 }
+
+// Compares the corrections on one article with its two copies, after a draft that had no marks.
+fn expect_true_corrections(tab: BrowserTab, passage: Int) {
+  left = player.passage_selector("left", passage)
+  right = player.passage_selector("right", passage)
+  expect tab.texts(css("{left} .word:not(.missed)")) == tab.texts(css("{right} .word:not(.missed)"))
+
+  for sheet in [left, right] {
+    notes = tab.texts(css("{sheet} .notes li"))
+    highlighted = tab.texts(css("{sheet} .word.missed"))
+    expect tab.count(css("{sheet} .after-gap")) == notes.count(note => note.contains("left out"))
+    for note in notes.filter(it => it.contains("crept in")) {
+      expect highlighted.any(word => word.ends_with(",") and note.contains(word.trim_suffix(",")))
+    }
+  }
+}
+
+test "the corrections, the news and the beads all point to where the copies differed" {
+  set_time_limit(2m)
+
+  var gaps = 0
+  for _ in 0..3 {
+    tab = open_summit()
+    for round in 0..draft_count {
+      found = differences(tab)
+      submit(tab)
+      for passage in 0..tab.count(css(".sheet.left .passage")) {
+        expect_true_corrections(tab, passage)
+      }
+
+      gaps += tab.count(css(".after-gap"))
+
+      numerals = ["I", "II", "III", "IV"]
+      expect tab.texts(css("figcaption"))
+        == found.map(it => "What you missed in Article {numerals[it.passage]}")
+      bead = if found.is_empty() { "settled" } else { "troubled" }
+      expect tab.count(css(".beads .{bead}:nth-of-type({round + 1})")) == 1
+      tab.click("Carry on")
+    }
+
+    // Otherwise the first kinds to be missed would crowd out the rest.
+    tab.store(:local, "dossier", none)
+    tab.close()
+  }
+
+  expect gaps > 0
+}
