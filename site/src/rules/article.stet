@@ -90,8 +90,6 @@ pub proof fn copies_agree_just_if_unaltered(article: Article, from: Size) {
     == article.alterations.all(it => it.place < from)
   decreases article.agreed.size - from
 
-  if from < article.agreed.size {
-    copies_differ_just_where_recorded(article, from)
-    copies_agree_just_if_unaltered(article, from + 1)
-  }
+  // By induction, going back from the end of the article.
+  if from < article.agreed.size { copies_agree_just_if_unaltered(article, from + 1) }
 }

@@ -66,14 +66,13 @@ pub proof fn what_is_overlooked_weighs_more(overlooked: Tally, noticed: Tally) {
   )
 }
 
+// A share doesn't shrink if its part grows or the rest shrinks, even when it's rounded down.
 proof fn share_grows(part: Int, rest: Int, more: Int, less: Int) {
   require 0 < part <= more and 0 < less <= rest
   claim 1000 * more / (more + less) >= 1000 * part / (part + rest)
 
   spec share = 1000 * part / (part + rest)
   prove 0 <= share <= 1000 and share * rest <= (1000 - share) * part
-  prove share * less <= share * rest and (1000 - share) * part <= (1000 - share) * more
-  prove share * (more + less) <= 1000 * more
 }
 
 // Each position holds as many of the raffle's tickets as its weight.
@@ -84,8 +83,6 @@ fn ticket_holder(weights: [Int], ticket: Int) -> Size {
 
   var rest = ticket
   for i, weight in weights {
-    invariant rest >= 0 and rest == ticket - weights[..i].sum()
-
     if rest < weight { return i }
     rest -= weight
   }

@@ -62,6 +62,7 @@ pub proof fn either_copy_earns_the_same(article: Article, marks: [Mark], moved: 
   require every i in 0..marks.size { marks[i].place == moved[i].place }
   claim review(article, marks) == review(article, moved)
 
+  // A review sees nothing of the marks but this list.
   prove marked_places(marks) == marked_places(moved)
 }
 

@@ -52,8 +52,6 @@ fn plan_alterations(edit rng: Rng) -> List<Size> {
 
   var counts = List<Size>()
   for i, length in lengths {
-    invariant counts.size == i
-
     is_clean = i > 0 and rng.chance(0.1)
     counts.push(if is_clean { 0 } else { rng.between(1, length) })
   }

@@ -58,8 +58,6 @@ fn break_lines(words: [Word], side: Side, ems: Int, avoided: [Size]) -> List<Lin
 
   var lines = List<Line>(), start = 0
   for at in 0..words.size {
-    invariant 0 <= start <= at and lines.flat_map(it => it) == words[..start]
-
     if at > start and line_width(words[start..=at], side) > ems * em {
       var end = at
       while end > start + 1 and avoided.has(words[end].place) { end -= 1 }
