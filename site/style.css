@@ -58,11 +58,27 @@ button.seal.brass { background: var(--brass); color: var(--ink); }
 button.seal:hover { filter: brightness(1.1); }
 
 /* A chalk button is a quiet one that sits straight on the baize. */
-button.chalk { border: 1px solid #ffffff38; background: none; box-shadow: none; color: var(--chalk); }
-button.chalk:hover { background: #ffffff1a; }
-button.chalk:focus-visible, button.seal.brass:focus-visible { outline: 2px solid var(--chalk); outline-offset: 2px; }
 
-.paper { padding: clamp(1rem, 2.5vw, 1.6rem); background: var(--paper); box-shadow: var(--lift); color: var(--ink); }
+button.chalk {
+  border: 1px solid #ffffff38;
+  background: none;
+  box-shadow: none;
+  color: var(--chalk);
+}
+
+button.chalk:hover { background: #ffffff1a; }
+
+button.chalk:focus-visible, button.seal.brass:focus-visible {
+  outline: 2px solid var(--chalk);
+  outline-offset: 2px;
+}
+
+.paper {
+  padding: clamp(1rem, 2.5vw, 1.6rem);
+  background: var(--paper);
+  box-shadow: var(--lift);
+  color: var(--ink);
+}
 
 /* A heading that takes the focus when its screen appears isn't a control, so it has no ring. */
 [tabindex="-1"]:is(h1, h2, main):focus-visible { outline: none; }

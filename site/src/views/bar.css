@@ -11,8 +11,24 @@ header {
 }
 
 .treaty { flex: 1; min-width: 0; }
-h1 { overflow: hidden; font-size: 1.2rem; font-style: italic; font-weight: 400; text-overflow: ellipsis; white-space: nowrap; }
-.treaty p { display: flex; gap: 0.6rem; align-items: center; color: var(--chalk-faded); font-size: 0.85rem; white-space: nowrap; }
+
+h1 {
+  overflow: hidden;
+  font-size: 1.2rem;
+  font-style: italic;
+  font-weight: 400;
+  text-overflow: ellipsis;
+  white-space: nowrap;
+}
+
+.treaty p {
+  display: flex;
+  gap: 0.6rem;
+  align-items: center;
+  color: var(--chalk-faded);
+  font-size: 0.85rem;
+  white-space: nowrap;
+}
 
 .beads { display: flex; gap: 0.25rem; }
 .beads i { width: 0.6rem; height: 0.6rem; border: 1px solid #ffffff66; border-radius: 50%; }
@@ -25,7 +41,14 @@ h1 { overflow: hidden; font-size: 1.2rem; font-style: italic; font-weight: 400; 
 
 .countdown { display: flex; gap: 0.5rem; align-items: center; color: var(--brass); }
 .countdown.urgent { color: #ff8f7d; }
-.countdown [role="timer"] { font-family: var(--printed); font-size: 1.7rem; font-weight: 700; line-height: 1; }
+
+.countdown [role="timer"] {
+  font-family: var(--printed);
+  font-size: 1.7rem;
+  font-weight: 700;
+  line-height: 1;
+}
+
 .countdown svg { width: 2.2rem; }
 .dial { fill: none; stroke: currentColor; stroke-width: 2; }
 .sweep { fill: none; stroke: currentColor; stroke-width: 15; transform: scaleX(-1) rotate(-90deg); }

@@ -2,7 +2,15 @@
 .outlook { font-style: italic; }
 .key { color: var(--faded-ink); font-size: 0.85rem; }
 
-svg { width: 100%; max-width: 30rem; height: auto; margin-inline: auto; font-family: var(--printed); font-size: 15px; }
+svg {
+  width: 100%;
+  max-width: 30rem;
+  height: auto;
+  margin-inline: auto;
+  font-family: var(--printed);
+  font-size: 15px;
+}
+
 text { fill: var(--ink); text-anchor: middle; dominant-baseline: central; }
 .label { text-anchor: end; }
 .heading { fill: var(--faded-ink); font-style: italic; }

@@ -8,7 +8,10 @@
   box-shadow: 0 0 0 0.1em var(--wash);
 }
 
-.word.marked > span { text-decoration: underline 2px var(--tone, var(--approved)); text-underline-offset: 0.25em; }
+.word.marked > span {
+  text-decoration: underline 2px var(--tone, var(--approved));
+  text-underline-offset: 0.25em;
+}
 
 /* A proofreader's caret shows where a word was left out. */
 .after-gap > span::before {
@@ -22,6 +25,14 @@
   clip-path: polygon(50% 0, 100% 100%, 50% 60%, 0 100%);
 }
 
-.notes { display: grid; gap: 0.2rem; padding: 0; font-family: var(--font-sans); font-size: 0.9rem; list-style: none; }
+.notes {
+  display: grid;
+  gap: 0.2rem;
+  padding: 0;
+  font-family: var(--font-sans);
+  font-size: 0.9rem;
+  list-style: none;
+}
+
 .notes li { margin: 0; padding-left: 0.5rem; border-left: 3px solid; color: var(--tone); }
 .notes li:first-child { margin-top: 0.4rem; }

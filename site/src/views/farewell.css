@@ -1,17 +1,43 @@
-main { display: grid; grid-template-columns: repeat(2, minmax(0, 1fr)); gap: clamp(0.75rem, 2vw, 1.75rem); align-items: start; }
+main {
+  display: grid;
+  grid-template-columns: repeat(2, minmax(0, 1fr));
+  gap: clamp(0.75rem, 2vw, 1.75rem);
+  align-items: start;
+}
+
 h2 { font-size: 1.25rem; }
 
 .posting { grid-column: 1 / -1; padding: 0.6rem; }
-.appointment { display: flex; flex-wrap: wrap; gap: 1rem 2rem; align-items: center; padding: 1.1rem 1rem 0.8rem; }
+
+.appointment {
+  display: flex;
+  flex-wrap: wrap;
+  gap: 1rem 2rem;
+  align-items: center;
+  padding: 1.1rem 1rem 0.8rem;
+}
+
 .appointment > :first-child { flex: 4 1 24rem; }
 .appointment > .stack { --gap: 0.5rem; flex: 1 1 14rem; }
-.preamble { color: var(--faded-ink); font-size: 0.8rem; letter-spacing: 0.1em; text-transform: uppercase; }
+
+.preamble {
+  color: var(--faded-ink);
+  font-size: 0.8rem;
+  letter-spacing: 0.1em;
+  text-transform: uppercase;
+}
+
 .title { color: var(--wax); font-size: clamp(1.8rem, 4vw, 2.7rem); line-height: 1.15; }
 .summary { margin-top: 0.5rem; font-weight: 700; }
 
 .stack button { width: 100%; }
 .paper :global(table) { --row-background: var(--paper); }
-.paper :global(:is(th, td)) { padding: 0.3rem 0.25rem; background: var(--paper); font-size: 0.9rem; }
+
+.paper :global(:is(th, td)) {
+  padding: 0.3rem 0.25rem;
+  background: var(--paper);
+  font-size: 0.9rem;
+}
 
 .headlines { padding-left: 1.1rem; font-family: var(--printed); }
 .headlines li { margin: 0; }

@@ -23,6 +23,14 @@ footer button { flex: none; min-width: 16rem; }
 
 @media (width < 760px) {
   /* The button comes after the last article, so nobody signs with one still out of sight. */
-  footer { position: static; flex-direction: column; gap: 0.4rem; align-items: stretch; padding-top: 0.5rem; }
+
+  footer {
+    position: static;
+    flex-direction: column;
+    gap: 0.4rem;
+    align-items: stretch;
+    padding-top: 0.5rem;
+  }
+
   footer p { font-size: 0.8rem; text-align: center; }
 }

@@ -25,6 +25,13 @@
 .remark { font-style: italic; text-align: center; text-wrap: balance; }
 
 dl { display: block; }
-dl div { display: flex; justify-content: space-between; padding-block: 0.15rem; border-bottom: 1px dotted #b9ad90; }
+
+dl div {
+  display: flex;
+  justify-content: space-between;
+  padding-block: 0.15rem;
+  border-bottom: 1px dotted #b9ad90;
+}
+
 dt, dd { margin: 0; color: inherit; font: inherit; font-variant-numeric: lining-nums tabular-nums; }
 dl .total { border-bottom: 3px double; font-size: 1.15rem; font-weight: 700; }

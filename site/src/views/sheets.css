@@ -52,7 +52,7 @@ h3 span { display: none; }
   align-self: end;
   justify-self: end;
   width: 14rem;
-  margin-top: 1.6rem;
+  margin-top: 2rem;
   border-top: 1px solid #b9ad90;
   color: var(--faded-ink);
   font-size: 0.75rem;
@@ -60,15 +60,35 @@ h3 span { display: none; }
   text-align: right;
 }
 
-.signature svg { position: absolute; right: 100%; bottom: -0.3rem; width: 3rem; margin-right: 0.6rem; rotate: -8deg; }
+.signature svg {
+  position: absolute;
+  right: 100%;
+  bottom: -0.3rem;
+  width: 3rem;
+  margin-right: 0.6rem;
+  rotate: -8deg;
+}
+
 .signature circle { fill: var(--nation); stroke: var(--nation); }
 
 .measure { container-type: inline-size; }
 
 /* The line breaker knows the widths of Courier and Times, so another face is scaled to match. */
 .lines { font-size: min(100cqw / var(--ems), 1.5rem); }
-.lines.left { font-family: var(--typed); font-size-adjust: ch-width 0.6; line-height: 1.55; --space: 0.3em; }
-.lines.right { font-family: var(--printed); font-size-adjust: ch-width 0.5; line-height: 1.38; --space: 0.13em; }
+
+.lines.left {
+  font-family: var(--typed);
+  font-size-adjust: ch-width 0.6;
+  line-height: 1.55;
+  --space: 0.3em;
+}
+
+.lines.right {
+  font-family: var(--printed);
+  font-size-adjust: ch-width 0.5;
+  line-height: 1.38;
+  --space: 0.13em;
+}
 
 .line { display: flex; margin-inline: calc(-1 * var(--space)); white-space: nowrap; }
 
@@ -79,6 +99,10 @@ h3 span { display: none; }
 .justified:not(:last-child) > :global(*) { flex-grow: 2; }
 .justified:not(:last-child) > :global(:first-child) { flex-grow: 1; text-align: left; }
 .justified:not(:last-child) > :global(:last-child) { flex-grow: 1; text-align: right; }
+
+@media (width < 1100px) {
+  h2 small { display: block; margin: 0; }
+}
 
 @media (width < 760px) {
   .sheets { display: flex; flex-direction: column; max-width: 32rem; margin-inline: auto; }

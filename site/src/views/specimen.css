@@ -8,5 +8,12 @@ h2 { font-size: 0.75rem; font-weight: 400; letter-spacing: 0.14em; text-transfor
 .left h2 { color: var(--bleat); font-family: var(--typed); }
 .right h2 { color: var(--herring); font-family: var(--printed); }
 
-p { min-height: 3em; margin-top: 0.3rem; font-style: italic; text-align: center; text-wrap: balance; }
+p {
+  min-height: 3em;
+  margin-top: 0.3rem;
+  font-style: italic;
+  text-align: center;
+  text-wrap: balance;
+}
+
 p.found { color: var(--brass); font-weight: 700; }

@@ -1,8 +1,19 @@
 main { display: grid; grid-template-columns: 1.1fr 1fr; gap: 1rem 3rem; align-content: start; }
 
-.postcard { grid-column: 1 / -1; padding: 0.45rem; background: var(--paper); box-shadow: var(--lift); }
+.postcard {
+  grid-column: 1 / -1;
+  padding: 0.45rem;
+  background: var(--paper);
+  box-shadow: var(--lift);
+}
 
-h1 { margin-bottom: 0.4rem; font-size: clamp(2.1rem, 5vw, 3.7rem); line-height: 1.1; white-space: nowrap; }
+h1 {
+  margin-bottom: 0.4rem;
+  font-size: clamp(2.1rem, 5vw, 3.7rem);
+  line-height: 1.1;
+  white-space: nowrap;
+}
+
 h1 span { color: #f0705f; }
 .pitch p { font-size: 1.1rem; }
 
@@ -12,7 +23,15 @@ main > :global(.specimen) { grid-area: 2 / 2 / 4; align-content: center; }
 .start .seal { flex: 1; }
 .start .row { align-items: stretch; }
 
-fieldset { display: grid; grid-template-columns: repeat(3, 1fr); gap: 0.5rem; min-width: 0; margin: 0; padding: 0; border: 0; }
+fieldset {
+  display: grid;
+  grid-template-columns: repeat(3, 1fr);
+  gap: 0.5rem;
+  min-width: 0;
+  margin: 0;
+  padding: 0;
+  border: 0;
+}
 
 label {
   position: relative;
@@ -28,9 +47,26 @@ label {
 label small { display: block; color: var(--chalk-faded); font-size: 0.85rem; }
 label:has(:checked) { border-color: var(--brass); background: #e6bd6322; color: var(--brass); }
 label:has(:focus-visible) { outline: 2px solid var(--chalk); outline-offset: 2px; }
-input { position: absolute; inset: 0; width: 100%; height: 100%; margin: 0; opacity: 0; cursor: pointer; }
 
-dl { display: grid; grid-column: 1 / -1; grid-template-columns: repeat(auto-fit, minmax(13rem, 1fr)); gap: 1rem 2rem; padding-top: 1rem; border-top: 1px solid #ffffff26; }
+input {
+  position: absolute;
+  inset: 0;
+  width: 100%;
+  height: 100%;
+  margin: 0;
+  opacity: 0;
+  cursor: pointer;
+}
+
+dl {
+  display: grid;
+  grid-column: 1 / -1;
+  grid-template-columns: repeat(auto-fit, minmax(13rem, 1fr));
+  gap: 1rem 2rem;
+  padding-top: 1rem;
+  border-top: 1px solid #ffffff26;
+}
+
 dl div { display: block; }
 dt { color: var(--brass); font-size: 1.05rem; font-weight: 700; }
 dd { color: var(--chalk-faded); font-size: 0.95rem; }
