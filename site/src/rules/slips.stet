@@ -52,14 +52,40 @@ fn can_swap(first: u8, second: u8, is_first: Bool = false) -> Bool {
   first.is_digit() and second.is_digit() and first != second and not (is_first and second == '0')
 }
 
+// What each slip's name means. This shares nothing with `fits` and `apply`, which it checks.
+pub spec fn Slip.turns(self, word: Str, typed: [Text]) -> Bool {
+  match self {
+    :added_comma => typed.size == 1 and is_with_comma(typed[0], word)
+    :dropped_comma => typed.size == 1 and is_with_comma(word, typed[0])
+    :doubled_word => typed.size == 2 and typed[0] == word and typed[1] == word
+    :swapped_digits(at) => typed.size == 1 and has_digits_swapped(typed[0], word, at)
+    :dropped_letter(at) => typed.size == 1 and lacks_letter(typed[0], word, at)
+    :dropped_word => typed.is_empty()
+  }
+}
+
+spec fn is_with_comma(longer: [u8], shorter: [u8]) -> Bool {
+  shorter.size > 0 and longer == shorter + [',']
+}
+
+spec fn has_digits_swapped(typed: [u8], word: [u8], at: Int) -> Bool {
+  at + 1 < word.size
+    and word[at] is '0'..='9'
+    and word[at + 1] is '0'..='9'
+    and typed == word.with_item_at(at, word[at + 1]).with_item_at(at + 1, word[at])
+}
+
+spec fn lacks_letter(typed: [u8], word: [u8], at: Int) -> Bool {
+  0 < at < word.size - 1 and word[at] is 'a'..='z' | 'A'..='Z' and typed == word.without(at)
+}
+
 // The words that the typist puts down in place of this one.
 pub fn Slip.apply(self, word: Str) -> List<Text> {
   proved require @fits(word)
-  claim match self {
-    :doubled_word => result.size == 2 and result[0] == word and result[1] == word
-    :dropped_word => result.is_empty()
-    else => result.size == 1 and result[0] != word
-  }
+  claim @turns(word, result)
+
+  // No slip leaves the word as it was.
+  claim result.size != 1 or result[0] != word
 
   match self {
     :added_comma => ["{word},"]
@@ -73,6 +99,10 @@ pub fn Slip.apply(self, word: Str) -> List<Text> {
 
 // Every slip of one kind that can be made in the word.
 pub fn Kind.slips_in(self, word: Str) -> List<Slip> {
+  claim every slip: Slip {
+    result.has(slip) == (slip.kind() == self and slip.fits(word))
+  }
+
   slips: List<Slip> = match self {
     :comma => [:added_comma, :dropped_comma]
     :doubled_word => [:doubled_word]
