@@ -35,6 +35,9 @@ fn suits(alteration: Alteration, agreed: [Text]) -> Bool {
 fn are_apart(a: Alteration, b: Alteration) -> Bool { (a.place - b.place).abs() >= spacing }
 
 pub fn Article.new(text: Str) -> Article {
+  // The words are all that's kept, and not the spaces or line breaks between them.
+  claim result.agreed == text.word_list() and result.alterations.is_empty()
+
   Article { agreed: text.words().list().map(word => Text(word)), alterations: [] }
 }
 
@@ -52,6 +55,13 @@ pub fn Article.alter(edit self, alteration: Alteration) -> Bool {
 // What one copy has at a place: usually the agreed word, but perhaps another, two or none.
 pub fn Article.reading(self, side: Side, place: Size) -> List<Text> {
   require place < @agreed.size
+  claim every it in @alterations {
+    if it.place == place and it.side == side { it.slip.turns(@agreed[place], result) }
+  }
+
+  claim if not @alterations.any(it => it.place == place and it.side == side) {
+    result == [@agreed[place]]
+  }
 
   word = @agreed[place]
   found = @alterations.first_where(it => it.place == place and it.side == side)
@@ -64,9 +74,29 @@ pub spec fn Article.text_from(self, side: Side, place: Int) -> [Text] {
   @reading(side, place) + @text_from(side, place + 1)
 }
 
+pub spec fn Article.has_word(self, side: Side, word: Word) -> Bool {
+  word.place < @agreed.size and @reading(side, word.place).get(Int(word.is_repeat)) == word.text
+}
+
+pub spec fn comes_before(a: Word, b: Word) -> Bool {
+  a.place < b.place or (a.place == b.place and not a.is_repeat and b.is_repeat)
+}
+
 // The words of one copy, in order.
 pub fn Article.words(self, side: Side) -> List<Word> {
   claim result.map(word => word.text) == @text_from(side, 0)
+
+  // Marks are judged by place, so each word carries the place that it's a reading of.
+  claim every word in result { @has_word(side, word) }
+  claim every word: Word {
+    if @has_word(side, word) { result.has(word) }
+  }
+
+  claim every i, a in result {
+    every j, b in result {
+      if i < j { comes_before(a, b) }
+    }
+  }
 
   var words = List<Word>()
   for place in 0..@agreed.size {

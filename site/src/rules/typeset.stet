@@ -74,6 +74,9 @@ fn break_lines(words: [Word], side: Side, ems: Int, avoided: [Size]) -> List<Lin
 pub fn Paper.lines(self, article: Article, side: Side) -> List<Line> {
   claim result.flat_map(it => it).map(word => word.text) == article.text_from(side, 0)
 
+  // The words keep their places too, wherever the lines break.
+  claim result.flat_map(it => it) == article.words(side)
+
   typed = break_lines(article.words(:left), :left, @typed_ems, [])
   if side == :left { return typed }
   typed_starts = typed.filter_map(line => line.first()?.place)
