@@ -1,5 +1,6 @@
 // Judges the player's marks on one article.
 import ./article { Alteration, Article, Side, Word }
+import ./typeset { Paper }
 
 // The word that the player picked, and the copy that they picked it in.
 pub data Mark { side: Side, place: Size, is_repeat: Bool = false }
@@ -31,9 +32,36 @@ fn is_innocent(article: Article, place: Size) -> Bool {
   not article.alterations.any(it => is_found_from(it, place))
 }
 
+// These are all the words from which README.md says that an alteration can be marked. It's kept
+// apart from `is_found_from`, which it checks.
+pub spec fn is_on_or_beside(mark: Mark, alteration: Alteration) -> Bool {
+  mark.place == alteration.place or match alteration.slip.kind() {
+    :comma => mark.place == alteration.place + 1
+    :dropped_letter | :dropped_word | :doubled_word => (mark.place - alteration.place).abs() == 1
+    :swapped_digits => false
+  }
+}
+
 // Several marks on one alteration, or on one innocent word, count once.
 pub fn review(article: Article, marks: [Mark]) -> Review {
   claim is_permutation(result.caught + result.missed, article.alterations)
+  claim every alteration in article.alterations {
+    result.caught.has(alteration) == marks.any(mark => is_on_or_beside(mark, alteration))
+      and result.missed.has(alteration) != result.caught.has(alteration)
+  }
+
+  // Every other mark on a word is a false alarm, which is listed once.
+  claim every mark in marks {
+    result.false_alarms.has(mark.place)
+      == (mark.place < article.agreed.size
+        and not article.alterations.any(it => is_on_or_beside(mark, it)))
+  }
+
+  claim every i, a in result.false_alarms {
+    every j, b in result.false_alarms {
+      if i < j { a < b }
+    }
+  }
 
   // The player is never blamed for a word that they left alone, or one where the copies differ.
   claim every place in result.false_alarms {
@@ -66,15 +94,6 @@ pub proof fn either_copy_earns_the_same(article: Article, marks: [Mark], moved: 
   prove marked_places(marks) == marked_places(moved)
 }
 
-// These are the words from which the brief says that an alteration can be marked.
-spec fn is_on_or_beside(mark: Mark, alteration: Alteration) -> Bool {
-  mark.place == alteration.place or match alteration.slip {
-    :dropped_comma => mark.place == alteration.place + 1
-    :dropped_letter(_) | :dropped_word => (mark.place - alteration.place).abs() == 1
-    else => false
-  }
-}
-
 pub proof fn a_fair_mark_is_credited(
   article: Article,
   marks: [Mark],
@@ -91,5 +110,61 @@ pub proof fn a_fair_mark_is_credited(
 pub proof fn one_mark_catches_one_at_most(article: Article, mark: Mark) {
   claim every a in review(article, [mark]).caught {
     every b in review(article, [mark]).caught { a == b }
+  }
+}
+
+// The rest are worded as the player sees it, by the words on the lines of either copy.
+fn shown(paper: Paper, article: Article, side: Side) -> List<Word> {
+  paper.lines(article, side).flat_map(it => it)
+}
+
+fn catches(article: Article, side: Side, word: Word, alteration: Alteration) -> Bool {
+  judged = review(article, [mark_on(word, side)])
+  judged.caught.has(alteration) and judged.false_alarms.is_empty()
+}
+
+// Each copy shows a word on each side of an alteration. Both will do for a deletion or a doubled
+// word, the one after will do for a comma, and neither will do for swapped digits.
+pub proof fn a_deletion_is_marked_from_either_side(
+  paper: Paper,
+  article: Article,
+  side: Side,
+  alteration: Alteration,
+) {
+  require article.alterations.has(alteration)
+
+  spec words = shown(paper, article, side)
+  spec kind = alteration.slip.kind()
+  claim words.last_where(it => it.place < alteration.place) is some(before)
+    and catches(article, side, before, alteration) == (kind != :comma and kind != :swapped_digits)
+  claim words.first_where(it => it.place > alteration.place) is some(after)
+    and catches(article, side, after, alteration) == (kind != :swapped_digits)
+
+  // Alterations are far enough apart that both neighbors stand as they were agreed.
+  spec place = alteration.place
+  spec previous = Word { text: article.agreed[place - 1], place: place - 1 }
+  spec next = Word { text: article.agreed[place + 1], place: place + 1 }
+  prove article.has_word(side, previous) and article.has_word(side, next)
+  prove words.has(previous) and words.has(next)
+  prove words.last_where(it => it.place < place) is some(before) and before.place == place - 1
+  prove words.first_where(it => it.place > place) is some(after) and after.place == place + 1
+}
+
+// A word that's seen to differ from the other copy is never a false alarm.
+pub proof fn a_word_that_differs_is_a_catch(
+  paper: Paper,
+  article: Article,
+  side: Side,
+  other: Side,
+  word: Word,
+) {
+  require shown(paper, article, side).has(word) and not shown(paper, article, other).has(word)
+  claim any alteration in article.alterations { catches(article, side, word, alteration) }
+
+  prove article.has_word(side, word) and not article.has_word(other, word)
+  prove article.alterations.any(it => it.place == word.place)
+
+  if article.alterations.first_where(it => it.place == word.place) is some(alteration) {
+    prove catches(article, side, word, alteration)
   }
 }
