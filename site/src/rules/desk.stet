@@ -14,6 +14,8 @@ pub type Desk {
 
 pub fn Desk.new(take draft: Draft, allowed_ms: Int) -> Desk {
   require allowed_ms > 0
+  claim result.draft == draft and result.marks.all(marks => marks.is_empty())
+  claim result.left_ms == allowed_ms and result.allowed_ms == allowed_ms
 
   marks = List.filled(draft.passages.size, List<Mark>())
   Desk { draft, marks, allowed_ms, left_ms: allowed_ms }
@@ -21,13 +23,28 @@ pub fn Desk.new(take draft: Draft, allowed_ms: Int) -> Desk {
 
 // Makes the mark, or rubs it out if it's there already.
 pub fn Desk.toggle(edit self, passage: Size, mark: Mark) {
+  claim @marks[passage].has(mark) != old @marks[passage].has(mark)
+
+  // No other mark comes or goes, in this passage or any other, and no time passes.
+  claim every other: Mark {
+    other == mark or @marks[passage].has(other) == old @marks[passage].has(other)
+  }
+
+  claim every i, marks in old @marks { i == passage or @marks[i] == marks }
+  claim @draft == old @draft and @left_ms == old @left_ms and @allowed_ms == old @allowed_ms
+
   edit marks = @marks[passage]
   if marks.has(mark) { marks.retain(other => other != mark) } else { marks.push(mark) }
 }
 
 pub fn Desk.mark_count(self) -> Int { @marks.sum(marks => marks.size) }
 
-pub fn Desk.spend(edit self, ms: Int) { @left_ms -= ms.clamp(0, @left_ms) }
+pub fn Desk.spend(edit self, ms: Int) {
+  claim @left_ms == if ms < 0 { old @left_ms } else { max(old @left_ms - ms, 0) }
+  claim @draft == old @draft and @marks == old @marks and @allowed_ms == old @allowed_ms
+
+  @left_ms -= ms.clamp(0, @left_ms)
+}
 
 pub fn Desk.is_out_of_time(self) -> Bool { @left_ms == 0 }
 

@@ -1,7 +1,7 @@
 // What came of a draft once it was handed in, and the points that it earned.
 import ./desk { Desk }
 import ./dossier { Sighting }
-import ./draft { Draft }
+import ./draft { Draft, Passage }
 import ./marking { Mark, Review }
 
 pub const points_for_catch = 100
@@ -13,7 +13,21 @@ pub const cost_of_false_alarm = 40
 pub type Ending = signed | sent_back | timed_out
 
 // There's a list of marks and a review for each passage.
-pub data Verdict { draft: Draft, marks: List<List<Mark>>, reviews: List<Review>, score: Score }
+pub type Verdict {
+  pub readonly draft: Draft,
+  pub readonly marks: List<List<Mark>>,
+  pub readonly reviews: List<Review>,
+  pub readonly score: Score,
+}
+  claim @marks.size == @draft.passages.size and @reviews.size == @draft.passages.size
+  claim every i, review in @reviews {
+    review == marking.review(@draft.passages[i].article, @marks[i])
+  }
+  claim @score.caught == @reviews.sum(it => it.caught.size)
+  claim @score.missed == @reviews.sum(it => it.missed.size)
+  claim @score.false_alarms == @reviews.sum(it => it.false_alarms.size)
+  // The score counts every alteration once.
+  claim @score.caught + @score.missed == @draft.passages.sum(it => it.article.alterations.size)
 
 pub data Score {
   ending: Ending,
@@ -26,6 +40,12 @@ pub data Score {
 pub type Percent = Int where 0 <= it <= 100
 
 pub fn judge(desk: Desk) -> Verdict {
+  claim result.draft == desk.draft and result.marks == desk.marks
+  claim result.score.percent_left == 100 * desk.left_ms / desk.allowed_ms
+  claim (result.score.ending == :timed_out) == (desk.left_ms == 0)
+  claim (result.score.ending == :signed)
+    == (desk.left_ms > 0 and desk.marks.all(marks => marks.is_empty()))
+
   reviews = List.filled_by(
     desk.marks.size,
     i => marking.review(desk.draft.passages[i].article, desk.marks[i]),
@@ -38,12 +58,51 @@ pub fn judge(desk: Desk) -> Verdict {
     percent_left: 100 * desk.left_ms / desk.allowed_ms,
   }
 
+  proof counts_add_up(desk.draft.passages, reviews)
   Verdict { draft: desk.draft, marks: desk.marks, reviews, score }
+}
+
+proof fn counts_add_up(passages: [Passage], reviews: [Review]) {
+  require reviews.size == passages.size
+  require every i, review in reviews {
+    review.caught.size + review.missed.size == passages[i].article.alterations.size
+  }
+
+  claim reviews.sum(it => it.caught.size) + reviews.sum(it => it.missed.size)
+    == passages.sum(it => it.article.alterations.size)
+
+  if reviews.size > 0 { counts_add_up(passages[1..], reviews[1..]) }
 }
 
 fn ending_of(desk: Desk) -> Ending {
   if desk.is_out_of_time() { return :timed_out }
   if desk.mark_count() == 0 { :signed } else { :sent_back }
+}
+
+// Moving any marks to the same place in the other copy changes no figure in the score.
+pub proof fn either_copy_scores_the_same(desk: Desk, moved: Desk) {
+  require moved.draft == desk.draft
+  require moved.left_ms == desk.left_ms and moved.allowed_ms == desk.allowed_ms
+  require every i, marks in desk.marks {
+    marks.map(it => it.place) == moved.marks[i].map(it => it.place)
+  }
+
+  claim if judge(desk) returns a {
+    if judge(moved) returns b { a.score == b.score }
+  }
+
+  prove every i, passage in desk.draft.passages {
+    marking.review(passage.article, desk.marks[i])
+      == marking.review(passage.article, moved.marks[i])
+  } by {
+    marking.either_copy_earns_the_same(passage.article, desk.marks[i], moved.marks[i])
+  }
+
+  prove if judge(desk) returns a {
+    if judge(moved) returns b { a.reviews == b.reviews }
+  }
+
+  prove desk.marks.all(marks => marks.is_empty()) == moved.marks.all(marks => marks.is_empty())
 }
 
 pub fn Score.were_copies_alike(self) -> Bool { @caught == 0 and @missed == 0 }
@@ -61,6 +120,16 @@ pub fn Score.speed_points(self) -> Int {
 }
 
 pub fn Score.points(self) -> Int {
+  // These are README.md's figures, written out so that they check the constants too.
+  spec is_rightly_signed = @ending == :signed and @caught + @missed == 0
+  spec has_no_mistakes = @missed + @false_alarms == 0 and @ending != :timed_out
+  claim result
+    == 100 * @caught
+      - 50 * @missed
+      - 40 * @false_alarms
+      + (if is_rightly_signed { 150 } else { 0 })
+      + (if has_no_mistakes { @percent_left } else { 0 })
+
   // Nothing is earned but by catching an alteration, or by being right that there are none.
   claim if result > 0 {
     @caught > 0 or (@were_copies_alike() and @ending != :timed_out)
