@@ -12,16 +12,46 @@ pub data Report { headline: Text, story: Text }
 
 // There's one for each miss, in the order of the text.
 pub fn caused_by(verdict: Verdict) -> List<Incident> {
+  claim result.size == verdict.score.missed
+  claim every i, review in verdict.reviews { is_permutation(reported(result, i), review.missed) }
+
+  claim every incident in result { is_deserved(incident, verdict) }
+
   var incidents = List<Incident>()
   for index, review in verdict.reviews {
+    invariant incidents.size == verdict.reviews[..index].sum(it => it.missed.size)
+    invariant every it in incidents { it.passage < index and is_deserved(it, verdict) }
+    invariant every i in 0..index {
+      is_permutation(reported(incidents, i), verdict.reviews[i].missed)
+    }
+
     passage = verdict.draft.passages[index]
-    for nth, alteration in review.missed.sorted_by(it => it.place) {
+    misses = review.missed.sorted_by(it => it.place)
+    spec earlier = incidents
+    for nth, alteration in misses {
+      invariant incidents.size == earlier.size + nth
+      invariant every it in incidents { it.passage <= index and is_deserved(it, verdict) }
+      invariant every i in 0..index { reported(incidents, i) == reported(earlier, i) }
+      invariant reported(incidents, index) == misses[..nth]
+
       report = report_on(passage, alteration, is_first: nth == 0)
       incidents.push(Incident { topic: passage.clause.topic, passage: index, alteration, report })
     }
   }
 
   incidents
+}
+
+spec fn reported(incidents: [Incident], passage: Int) -> [Alteration] {
+  incidents.filter(it => it.passage == passage).map(it => it.alteration)
+}
+
+// Nothing makes the news that the player caught, or that wasn't there.
+spec fn is_deserved(incident: Incident, verdict: Verdict) -> Bool {
+  passage = verdict.draft.passages.get(incident.passage) else return false
+  passage.article.alterations.has(incident.alteration)
+    and not verdict.reviews[incident.passage].caught.has(incident.alteration)
+    and incident.topic == passage.clause.topic
 }
 
 // A clause has just one fallout of its own, which goes to its first miss.

@@ -1,4 +1,5 @@
 // What came of a draft once it was handed in, and the points that it earned.
+import ./article { Alteration }
 import ./desk { Desk }
 import ./dossier { Sighting }
 import ./draft { Draft, Passage }
@@ -146,17 +147,45 @@ pub fn Score.points(self) -> Int {
 
 // What the typists learn: each alteration's kind, and its zone in the copy that had it.
 pub fn Verdict.sightings(self) -> List<Sighting> {
-  var sightings = List<Sighting>()
-  for i, review in @reviews {
-    article = @draft.passages[i].article
-    for alteration in article.alterations {
-      sightings.push(Sighting {
-        kind: alteration.slip.kind(),
-        zone: @draft.paper.zone(article, alteration.side, alteration.place),
-        was_missed: review.missed.has(alteration),
-      })
+  claim result.size == @score.caught + @score.missed
+  claim result.count(it => it.was_missed) == @score.missed
+
+  // They're in the order of the draft's alterations.
+  claim every i, passage in @draft.passages {
+    every j, alteration in passage.article.alterations {
+      @is_sighting_of(result[@alterations_before(i) + j], i, alteration)
     }
   }
 
+  var sightings = List<Sighting>()
+  for i, review in @reviews {
+    invariant sightings.size == @alterations_before(i)
+    invariant sightings.count(it => it.was_missed) == @reviews[..i].sum(it => it.missed.size)
+    invariant every k in 0..i {
+      every j, alteration in @draft.passages[k].article.alterations {
+        @alterations_before(k) + j < sightings.size
+          and @is_sighting_of(sightings[@alterations_before(k) + j], k, alteration)
+      }
+    }
+
+    article = @draft.passages[i].article
+    sightings.extend(article.alterations.map(alteration => Sighting {
+      kind: alteration.slip.kind(),
+      zone: @draft.paper.zone(article, alteration.side, alteration.place),
+      was_missed: review.missed.has(alteration),
+    }))
+  }
+
   sightings
+}
+
+spec fn Verdict.alterations_before(self, passage: Int) -> Int {
+  @draft.passages[..passage].sum(it => it.article.alterations.size)
+}
+
+spec fn Verdict.is_sighting_of(self, seen: Sighting, passage: Int, alteration: Alteration) -> Bool {
+  seen.kind == alteration.slip.kind()
+    and seen.zone
+      == @draft.paper.zone(@draft.passages[passage].article, alteration.side, alteration.place)
+    and seen.was_missed != @marks[passage].any(mark => marking.is_on_or_beside(mark, alteration))
 }
