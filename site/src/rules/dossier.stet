@@ -38,7 +38,7 @@ const least_weight = 100
 // The rest is the share that the player misses, in thousandths. That starts from one imaginary
 // sighting that was a quarter missed, so a single real one doesn't settle it.
 fn Tally.weight(self) -> Int {
-  claim result >= least_weight
+  claim 100 <= result < 1100
 
   least_weight + thousandths(4 * @missed + 1, 4 * @caught + 3)
 }
@@ -47,11 +47,71 @@ fn thousandths(part: Int, rest: Int) -> Int { 1000 * part / (part + rest) }
 
 // These are in the order of `Kind.all` and of `Zone.all`.
 pub fn Dossier.kind_weights(self) -> List<Int> {
+  claim result.size == Kind.all.size
+  claim every kind: Kind { result[Int(kind)] == @tally_of_kind(kind).weight() }
+
   Kind.all.map(kind => @tally(it => it.kind == kind).weight())
 }
 
 pub fn Dossier.zone_weights(self) -> List<Int> {
+  claim result.size == Zone.all.size
+  claim every zone: Zone { result[Int(zone)] == @tally_of_zone(zone).weight() }
+
   Zone.all.map(zone => @tally(it => it.zone == zone).weight())
+}
+
+// These count the sightings without `tally`, which they check.
+spec fn Dossier.tally_of_kind(self, kind: Kind) -> Tally {
+  Tally {
+    caught: @sightings.count(it => it.kind == kind and not it.was_missed),
+    missed: @sightings.count(it => it.kind == kind and it.was_missed),
+  }
+}
+
+spec fn Dossier.tally_of_zone(self, zone: Zone) -> Tally {
+  Tally {
+    caught: @sightings.count(it => it.zone == zone and not it.was_missed),
+    missed: @sightings.count(it => it.zone == zone and it.was_missed),
+  }
+}
+
+// Had the player missed an alteration that they caught, its kind and its zone would weigh more,
+// and all the others the same.
+pub proof fn every_miss_tips_the_odds(careful: Dossier, careless: Dossier, at: Size) {
+  require at < careful.sightings.size <= memory and not careful.sightings[at].was_missed
+
+  spec seen = careful.sightings[at]
+
+  require careless.sightings
+    == careful.sightings.with_item_at(at, Sighting { ..seen, was_missed: true })
+
+  claim every kind: Kind {
+    before = careful.kind_weights()[Int(kind)]
+    after = careless.kind_weights()[Int(kind)]
+    if kind == seen.kind { after > before } else { after == before }
+  }
+
+  claim every zone: Zone {
+    before = careful.zone_weights()[Int(zone)]
+    after = careless.zone_weights()[Int(zone)]
+    if zone == seen.zone { after > before } else { after == before }
+  }
+
+  a_miss_outweighs_a_catch(careless.tally_of_kind(seen.kind), careful.tally_of_kind(seen.kind))
+  a_miss_outweighs_a_catch(careless.tally_of_zone(seen.zone), careful.tally_of_zone(seen.zone))
+}
+
+pub proof fn a_miss_outweighs_a_catch(overlooked: Tally, noticed: Tally) {
+  require overlooked.missed > noticed.missed
+  require overlooked.caught + overlooked.missed == noticed.caught + noticed.missed <= memory
+  claim overlooked.weight() > noticed.weight()
+}
+
+// The lean is large enough to notice, and a single sighting starts it.
+pub proof fn a_blind_spot_weighs_far_more(overlooked: Tally, noticed: Tally) {
+  require overlooked.caught == 0 and 0 < overlooked.missed <= memory
+  require noticed.missed == 0 and noticed.caught <= memory
+  claim overlooked.weight() >= 2 * noticed.weight()
 }
 
 pub proof fn what_is_overlooked_weighs_more(overlooked: Tally, noticed: Tally) {
@@ -94,11 +154,25 @@ fn raffle(weights: [Int], edit rng: Rng) -> Size {
   ticket_holder(weights, rng.below(weights.sum()))
 }
 
+// Whether this position wins with the ticket that the generator draws next.
+spec fn wins(position: Int, weights: [Int], rng: Rng) -> Bool {
+  0 <= next_ticket(rng, weights.sum()) - weights[..position].sum() < weights[position]
+}
+
+fn next_ticket(rng: Rng, ticket_count: Int) -> Int {
+  var ahead = copy rng
+  ahead.below(ticket_count)
+}
+
 pub fn Dossier.draw_kind(self, edit rng: Rng) -> Kind {
+  claim wins(Int(result), @kind_weights(), old rng)
+
   Kind.all[raffle(@kind_weights(), edit rng)]
 }
 
 pub fn Dossier.draw_zone(self, edit rng: Rng) -> Zone {
+  claim wins(Int(result), @zone_weights(), old rng)
+
   Zone.all[raffle(@zone_weights(), edit rng)]
 }
 
