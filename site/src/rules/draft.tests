@@ -7,6 +7,16 @@ fn random_draft(seed: Int, paper: Paper, count: Size, dossier: Dossier) -> Draft
   type_up(drafting.shuffled_clauses(edit rng)[..2], paper, count, dossier, edit rng)
 }
 
+fn alterations(draft: Draft) -> List<Alteration> {
+  draft.passages.flat_map(it => it.article.alterations)
+}
+
+fn zones(draft: Draft) -> List<Zone> {
+  draft.passages.flat_map(passage => {
+    passage.article.alterations.map(it => draft.paper.zone(passage.article, it.side, it.place))
+  })
+}
+
 // The fewest words to insert, delete or replace, by the textbook method.
 fn distance(from: [Text], to: [Text]) -> Int {
   var row = List.filled_by(to.size + 1, j => Int(j))
@@ -32,8 +42,58 @@ test "the typeset copies are exactly as many edits apart as were asked for" (
   count: Few,
 ) {
   draft = random_draft(seed, paper, count, Dossier {})
-  expect draft.alteration_count() == count
+  expect alterations(draft).size == count
   expect distance(typeset_words(draft, :left), typeset_words(draft, :right)) == count
+}
+
+// While a draft has fewer than two alterations an article, some article has one at most. That rules
+// out five of its places, so a sixth is enough for `add_alteration` never to panic.
+test "every clause has room for a second alteration, wherever its first is" (seed: u32) {
+  var rng = random.new(seed)
+  for clause in clauses.stock {
+    unaltered = write_out(clause, edit rng).article
+    open_places = List.filled_by(unaltered.agreed.size, place => place).count(place => {
+      var trial = copy unaltered
+      trial.alter(Alteration { place, side: :left, slip: :added_comma })
+    })
+
+    expect open_places >= 2 * article.spacing
+  }
+}
+
+test "typists who run out of draws settle for a comma" (seed: u32, paper: Paper) {
+  var rng = random.new(seed)
+  var draft = random_draft(seed, paper, 0, Dossier {})
+  for _ in 0..4 { draft.add_alteration(Dossier {}, edit rng, most_draws: 0) }
+  expect alterations(draft).map(it => it.slip.kind()) == List.filled(4, Kind.comma)
+}
+
+test "a draft is dealt in full even if the player's blind spot can't be planted in it" (seed: u32) {
+  var rng = random.new(seed)
+  wordy = Clause { ..clauses.stock[0], text: "No goat shall board the ferry unless it has a hat." }
+  sightings =
+    Kind.all.map(kind => Sighting { kind, zone: :end, was_missed: kind == :swapped_digits })
+  draft = type_up([wordy], :wide, 2, Dossier { sightings: sightings.repeat(12) }, edit rng)
+  expect alterations(draft).size == 2
+}
+
+test "an alteration lands in the zone that was drawn, if there's room" (
+  seed: u32,
+  paper: Paper,
+  zone: Zone,
+) {
+  var rng = random.new(seed)
+  var draft = random_draft(seed, paper, 0, Dossier {})
+  expect draft.plant(:comma, zone, edit rng)
+  expect zones(draft) == [zone]
+}
+
+test "an alteration goes elsewhere on the line if its zone has no room for its kind" {
+  var rng = random.new(1)
+  clause = Clause { ..clauses.stock[0], text: "Just 25 goats shall board the ferry." }
+  var draft = type_up([clause], :wide, 0, Dossier {}, edit rng)
+  expect draft.plant(:swapped_digits, :end, edit rng) and zones(draft) == [:start]
+  expect not draft.plant(:swapped_digits, :start, edit rng)
 }
 
 // The kind and zone of the alterations in 150 drafts, which have two each.

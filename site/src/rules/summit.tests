@@ -15,7 +15,8 @@ test "a summit has six growing drafts, with no clause twice" (seed: u32, paper: 
 }
 
 test "the first pair differs, and some later pair has no alterations" (seed: u32, paper: Paper) {
-  counts = signed_unread(seed, paper).verdicts.map(it => it.draft.alteration_count())
+  counts = signed_unread(seed, paper).verdicts
+    .map(it => it.draft.passages.sum(passage => passage.article.alterations.size))
   expect counts[0] > 0 and counts.has(0)
 }
 

@@ -28,7 +28,7 @@ pub type Verdict {
   claim @score.missed == @reviews.sum(it => it.missed.size)
   claim @score.false_alarms == @reviews.sum(it => it.false_alarms.size)
   // The score counts every alteration once.
-  claim @score.caught + @score.missed == @draft.passages.sum(it => it.article.alterations.size)
+  claim @score.caught + @score.missed == @draft.alteration_count()
 
 pub data Score {
   ending: Ending,
@@ -104,6 +104,13 @@ pub proof fn either_copy_scores_the_same(desk: Desk, moved: Desk) {
   }
 
   prove desk.marks.all(marks => marks.is_empty()) == moved.marks.all(marks => marks.is_empty())
+}
+
+// The bonus for signing is paid just if the player signed copies that really do read alike.
+pub proof fn signing_pays_just_if_right(verdict: Verdict) {
+  claim (verdict.score.signature_points() > 0) == (verdict.score.ending == :signed and verdict.draft.reads_alike())
+
+  draft.reads_alike_just_if_clean(verdict.draft)
 }
 
 pub fn Score.were_copies_alike(self) -> Bool { @caught == 0 and @missed == 0 }
