@@ -4,7 +4,7 @@ import random { Rng }
 import ./clauses { Clause }
 import ./desk { Desk }
 import ./dossier { Dossier, Sighting }
-import ./draft
+import ./draft { Draft }
 import ./drafting
 import ./incidents { Incident }
 import ./marking { Mark }
@@ -35,8 +35,43 @@ pub type Summit {
   deck: List<Clause>,
   rng: Rng,
 }
+  claim is_fair_plan(@alteration_counts)
+  claim match @stage {
+    :reading(desk) => follows_plan(desk.draft, @verdicts.size, @alteration_counts)
+    :reviewing => @verdicts.size <= draft_count
+    :over => @verdicts.size == draft_count
+  }
+  claim every round, it in @verdicts { follows_plan(it.draft, round, @alteration_counts) }
+
+// The first draft has something to find, and some later one has nothing.
+spec fn is_fair_plan(counts: [Size]) -> Bool {
+  counts.size == draft_count
+    and counts[0] > 0
+    and counts.has(0)
+    and every round, count in counts { count <= lengths[round] }
+}
+
+spec fn follows_plan(dealt: Draft, round: Int, counts: [Size]) -> Bool {
+  0 <= round < counts.size == draft_count
+    and dealt.passages.size == lengths[round]
+    and dealt.alteration_count() == counts[round]
+}
+
+// In every summit that's played out, the first pair of copies differs, and some pair doesn't.
+pub proof fn some_pair_reads_alike(summit: Summit) {
+  require summit.is_complete()
+  claim not summit.verdicts[0].draft.reads_alike()
+  claim any it in summit.verdicts { it.draft.reads_alike() }
+
+  draft.reads_alike_just_if_clean(summit.verdicts[0].draft)
+  if summit.alteration_counts.find(0) is some(round) {
+    draft.reads_alike_just_if_clean(summit.verdicts[round].draft)
+  }
+}
 
 pub fn Summit.new(seed: Int, pace: Pace, paper: Paper, dossier: Dossier) -> Summit {
+  claim result.stage is :reading(_) and result.verdicts.is_empty() and result.pace == pace
+
   var rng = random.new(seed)
   title = drafting.draw_title(edit rng)
   deck = drafting.shuffled_clauses(edit rng)
@@ -48,7 +83,7 @@ pub fn Summit.new(seed: Int, pace: Pace, paper: Paper, dossier: Dossier) -> Summ
 
 // One draft is always left clean. Others may be too, so that finding it tells the player little.
 fn plan_alterations(edit rng: Rng) -> List<Size> {
-  claim result.size == draft_count and result.has(0)
+  claim is_fair_plan(result)
 
   var counts = List<Size>()
   for i, length in lengths {
@@ -62,6 +97,17 @@ fn plan_alterations(edit rng: Rng) -> List<Size> {
 
 // Goes on from a review to the next draft, or to the end.
 pub fn Summit.advance(edit self, paper: Paper, dossier: Dossier) {
+  claim @verdicts == old @verdicts and @pace == old @pace
+  claim if old @stage is not :reviewing {
+    identical(self, old self)
+  } else if @verdicts.size == draft_count {
+    @stage is :over
+  } else {
+    @stage is :reading(desk)
+      and desk.marks.all(marks => marks.is_empty())
+      and desk.left_ms == desk.draft.passages.size * @pace.seconds_per_article * 1000
+  }
+
   if @stage is not :reviewing { return }
   round = @verdicts.size
   if round == draft_count {
@@ -89,6 +135,11 @@ pub fn Summit.hand_in(edit self) -> List<Sighting> {
   claim @stage is not :reading(_)
   claim if old @stage is not :reading(_) { result.is_empty() and identical(self, old self) }
 
+  // It's judged as it lay on the desk, and the typists learn from that verdict alone.
+  claim if old @stage is :reading(desk) {
+    @verdicts == old @verdicts + [verdict.judge(desk)] and result == verdict.judge(desk).sightings()
+  }
+
   :reading(desk) = @stage else return []
   judged = verdict.judge(desk)
   sightings = judged.sightings()
@@ -112,4 +163,8 @@ pub fn Summit.false_alarms(self) -> Int { @verdicts.sum(it => it.score.false_ala
 
 pub fn Summit.is_complete(self) -> Bool { @verdicts.size == draft_count }
 
-pub fn Summit.incidents(self) -> List<Incident> { @verdicts.flat_map(incidents.caused_by) }
+pub fn Summit.incidents(self) -> List<Incident> {
+  claim result.size == @verdicts.sum(it => it.score.missed)
+
+  @verdicts.flat_map(incidents.caused_by)
+}

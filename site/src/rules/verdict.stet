@@ -108,7 +108,8 @@ pub proof fn either_copy_scores_the_same(desk: Desk, moved: Desk) {
 
 // The bonus for signing is paid just if the player signed copies that really do read alike.
 pub proof fn signing_pays_just_if_right(verdict: Verdict) {
-  claim (verdict.score.signature_points() > 0) == (verdict.score.ending == :signed and verdict.draft.reads_alike())
+  claim (verdict.score.signature_points() > 0)
+    == (verdict.score.ending == :signed and verdict.draft.reads_alike())
 
   draft.reads_alike_just_if_clean(verdict.draft)
 }
