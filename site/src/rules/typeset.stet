@@ -55,9 +55,15 @@ fn line_width(words: [Word], side: Side) -> Int { words.sum(word => width(word, 
 fn break_lines(words: [Word], side: Side, ems: Int, avoided: [Size]) -> List<Line> {
   // Whatever the width, no word is lost, repeated, moved or changed.
   claim result.flat_map(it => it) == words
+  claim keeps_clear(result, avoided)
 
   var lines = List<Line>(), start = 0
   for at in 0..words.size {
+    invariant keeps_clear(lines, avoided)
+    invariant if lines.last() is some(last) {
+      start < words.size and (last.size == 1 or not avoided.has(words[start].place))
+    }
+
     if at > start and line_width(words[start..=at], side) > ems * em {
       var end = at
       while end > start + 1 and avoided.has(words[end].place) { end -= 1 }
@@ -68,6 +74,14 @@ fn break_lines(words: [Word], side: Side, ems: Int, avoided: [Size]) -> List<Lin
 
   if start < words.size { lines.push(words[start..].list()) }
   lines
+}
+
+// No line is empty, and none but the first begins at an avoided place. The exception is a line
+// after one that has a single word, which can't be broken any earlier.
+spec fn keeps_clear(lines: [Line], avoided: [Size]) -> Bool {
+  every i, line in lines {
+    line.size > 0 and (i == 0 or lines[i - 1].size == 1 or not avoided.has(line[0].place))
+  }
 }
 
 // The printer keeps clear of the typist's breaks, so the copies can't be matched by their shape.
@@ -81,6 +95,15 @@ pub fn Paper.lines(self, article: Article, side: Side) -> List<Line> {
   if side == :left { return typed }
   typed_starts = typed.filter_map(line => line.first()?.place)
   break_lines(article.words(:right), :right, @printed_ems, typed_starts)
+}
+
+pub proof fn copies_break_at_different_words(paper: Paper, article: Article) {
+  spec printed = paper.lines(article, :right)
+  claim every typed in paper.lines(article, :left) {
+    every i in 1..printed.size {
+      printed[i][0].place != typed[0].place or printed[i - 1].size == 1
+    }
+  }
 }
 
 // Whether a printed line can be justified without ugly gaps.
