@@ -1,5 +1,7 @@
 import test_tabs { BrowserTab, css, open_blank_tab }
-import ./player { differences, open_summit, submit, word_at }
+import ./player { differences, open_summit, submit, skip_to, word_at, words }
+import ./rules/article { Article, Side }
+import ./rules/typeset { Paper }
 
 with test_tabs
 
@@ -57,6 +59,48 @@ test "every screen fits the window, and no line runs off its sheet" {
   card = tab.bounding_box(css(".paper:has(table)"))
   table = tab.bounding_box(css("table"))
   expect table.x + table.width <= card.x + card.width
+}
+
+// The rules only estimate the widths of letters, so a word may be this share of a line outside its
+// third.
+const zone_margin = 0.05
+
+fn expect_true_zones(tab: BrowserTab, paper: Paper, side: Side, passage: Int) {
+  article = Article(words(tab, side.name, passage).join(" "))
+  var place = 0
+  for row, line in paper.lines(article, side) {
+    selector =
+      "{player.passage_selector(side.name, passage)} .line:nth-of-type({row + 1}) .word > span"
+    expect tab.texts(css(selector)) == line.map(word => word.text)
+    boxes = tab.bounding_boxes(css(selector))
+    left = boxes[0].x
+    length = boxes[boxes.size - 1].x + boxes[boxes.size - 1].width - left
+    for at, box in boxes {
+      zone = paper.zone(article, side, place)
+      share = (box.x + box.width / 2.0 - left) / length
+      if at == 0 {
+        expect zone == :start
+      } else if at == boxes.size - 1 {
+        expect zone == :end
+      } else {
+        expect F64(Int(zone)) / 3.0 - zone_margin < share < F64(Int(zone) + 1) / 3.0 + zone_margin
+      }
+
+      place += 1
+    }
+  }
+}
+
+test "the page draws the rules' lines, and each word is seen in the third that it's recorded in" {
+  set_time_limit(2m)
+
+  (width, paper) = each((1280, Paper.wide), (390, Paper.narrow))
+  tab = open_sized(width, 800)
+  tab.click("Open the summit")
+  skip_to(tab, 0)
+  for passage in 0..tab.count(css(".sheet.left .passage")) {
+    for side in Side.all { expect_true_zones(tab, paper, side, passage) }
+  }
 }
 
 test "on a phone, each article lies above its twin, and each screen starts at the top" {
