@@ -6,6 +6,12 @@ test "a posting goes by the share that was caught, less the false alarms" {
   expect posting_for(1, 7, 0) == :consul and posting_for(8, 0, 300) == :consul
 }
 
+test "the postings begin at three quarters, a half and a quarter" {
+  expect posting_for(75, 25, 0) == :secretary and posting_for(74, 26, 0) == :attache
+  expect posting_for(50, 50, 0) == :attache and posting_for(49, 51, 0) == :inspector
+  expect posting_for(25, 75, 0) == :inspector and posting_for(24, 76, 0) == :consul
+}
+
 test "each pace has its own best, which a worse summit doesn't lower" {
   var bests = Bests {}
   bests.record(:brisk, -50)

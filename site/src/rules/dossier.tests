@@ -21,6 +21,12 @@ test "a player who has missed nothing has no weak spot" {
   expect dossier.weakest_kind() is none and dossier.weakest_zone() is none
 }
 
+test "a player who misses every kind and zone alike has no weak spot" {
+  sightings = Kind.all.flat_map(kind => Zone.all.map(zone => missed(kind, zone)))
+  expect Dossier { sightings }.weakest_kind() is none
+    and Dossier { sightings }.weakest_zone() is none
+}
+
 test "old misses are forgotten" {
   var dossier = Dossier {}
   dossier.record([missed(:comma, :end)])

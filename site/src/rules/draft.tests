@@ -126,3 +126,17 @@ test "drafts favor whichever part of the line the player overlooks, and still us
   expect seen.count(it => it.1 == weak) >= 190
   for zone in Zone.all { expect seen.any(it => it.1 == zone) }
 }
+
+test "alterations fall in both copies and all through the text, so no part can be skipped" {
+  drafts = List.filled_by(150, seed => random_draft(seed, :wide, 2, Dossier {}))
+  made = drafts.flat_map(alterations)
+
+  // Each of these should be about half of the 300.
+  expect 120 <= made.count(it => it.side == :left) <= 180
+  expect 120 <= drafts.sum(it => it.passages[0].article.alterations.size) <= 180
+  expect 120 <= made.count(it => it.place < 12) <= 180
+
+  // Otherwise the copy with the comma would always be the right one, or always the wrong one.
+  expect made.count(it => it.slip == :added_comma) >= 15
+  expect made.count(it => it.slip == :dropped_comma) >= 15
+}

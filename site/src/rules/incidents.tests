@@ -1,8 +1,10 @@
+import random
 import ./desk { Desk }
 import ./draft { Draft }
 import ./marking { Mark }
 import ./samples { grazing }
 import ./slips { Kind, Slip }
+import ./drafting
 
 fn report(place: Size, slip: Slip) -> Report {
   alteration = Alteration { place, side: :left, slip }
@@ -16,6 +18,8 @@ test "a swapped number's incident depends on what it counted" {
   }
 
   expect report(19, :swapped_digits(0)).headline == "History moved to 7142"
+  expect miscount(grazing([]), "132", "312").headline == "Document 312 signed by mistake"
+  expect miscount(grazing([]), "640", "460").headline == "Markets reel at 460 crowns"
 }
 
 test "a dropped letter that makes a pun has its own incident" {
@@ -43,4 +47,22 @@ test "each miss has its own incident, and a catch has none" {
   desk.toggle(1, Mark { side: :right, place: 3 })
   expect caused_by(verdict.judge(desk)).map(it => (it.passage, it.report.headline))
     == [(1, "Goats annex Port Mutton"), (1, "Comma feared kidnapped")]
+}
+
+test "every slip that a clause could have makes a whole story, with no blank left in it" {
+  set_time_limit(2m)
+
+  var rng = random.new(1)
+  for clause in clauses.stock {
+    terms = drafting.draw_terms(edit rng)
+    passage = Passage { clause, terms, article: article.Article(terms.fill(clause.text)) }
+    for place, word in passage.article.agreed {
+      for slip in Kind.all.flat_map(kind => kind.slips_in(word)) {
+        for is_first in [true, false] {
+          told = report_on(passage, Alteration { place, side: :left, slip }, is_first: is_first)
+          expect [told.headline, told.story].all(text => not text.is_blank() and not text.has('<'))
+        }
+      }
+    }
+  }
 }

@@ -39,4 +39,7 @@ test "a slip is described without the word's punctuation" {
   expect Slip.swapped_digits(2).describe("1742.") == "1742 became 1724"
   expect Slip.dropped_letter(2).describe("coast,") == "“coast” became “cost”"
   expect Slip.dropped_comma.describe("goats,") == "The comma after “goats” fell out"
+  expect Slip.added_comma.describe("goats") == "A comma crept in after “goats”"
+  expect Slip.doubled_word.describe("the") == "“the” was typed twice"
+  expect Slip.dropped_word.describe("not") == "“not” was left out"
 }

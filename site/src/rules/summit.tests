@@ -20,6 +20,17 @@ test "the first pair differs, and some later pair has no alterations" (seed: u32
   expect counts[0] > 0 and counts.has(0)
 }
 
+test "any draft but the first may be the only clean one" {
+  var lone_clean = Set<Int>()
+  for seed in 0..100 {
+    var rng = random.new(seed)
+    counts = plan_alterations(edit rng)
+    if counts.count(it => it == 0) == 1 and counts.find(0) is some(round) { lone_clean.add(round) }
+  }
+
+  expect lone_clean == Set.of([1, 2, 3, 4, 5])
+}
+
 fn expect_different_breaks(seed: Int, paper: Paper) {
   for judged in signed_unread(seed, paper).verdicts {
     for passage in judged.draft.passages {
