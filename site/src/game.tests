@@ -40,6 +40,8 @@ test "a recess stops the clock, hides the copies and keeps the marks" {
   wait(10m)
   expect not tab.is_visible(css(".sheet.left"))
 
+  // Nor can the draft be handed in unseen.
+  tab.press("ctrl+enter")
   tab.click("Resume")
   expect tab.is_visible(css(".sheet.left")) and tab.is_visible("Send back with 1 mark")
   wait(1s)

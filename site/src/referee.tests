@@ -2,9 +2,10 @@
 // screen, and so checks the places that the page gives its words, which no proof reaches.
 import json
 import test_tabs { BrowserTab, css, open_tab }
-import ./player { submit, word_at, words }
+import ./player { passage_selector, submit, word_at, words }
 import ./rules/dossier { Dossier, Sighting }
 import ./rules/slips { Kind }
+import ./rules/typeset { Zone }
 
 with test_tabs
 
@@ -67,13 +68,18 @@ fn catches(pairs: [Pair], marked: Int, altered: Int) -> Bool {
   pairs[altered].kind is some(kind) and is_in_reach(kind, marked - altered)
 }
 
-data Ruling { caught: List<Kind> = [], missed: List<Kind> = [], false_alarms: Int = 0 }
+// An alteration, with what each copy has in its place.
+data Finding { passage: Int, kind: Kind, left: Text, right: Text, is_caught: Bool }
+
+data Ruling { findings: List<Finding> = [], false_alarms: List<Text> = [] }
 
 // Marks the word that's `offset` words from each difference, and rules on those marks.
 fn mark_near_differences(tab: BrowserTab, side: Str, offset: Int) -> Ruling {
   var ruling = Ruling {}
   for passage in 0..tab.count(css(".sheet.left .passage")) {
-    pairs = line_up(words(tab, "left", passage), words(tab, "right", passage))
+    left = words(tab, "left", passage)
+    right = words(tab, "right", passage)
+    pairs = line_up(left, right)
     altered = List.filled_by(pairs.size, at => Int(at)).filter(at => pairs[at].kind is not none)
     var marked = List<Int>()
     for at in altered {
@@ -81,15 +87,21 @@ fn mark_near_differences(tab: BrowserTab, side: Str, offset: Int) -> Ruling {
       shown = (if side == "left" { pair.left.last() } else { pair.right.last() }) else continue
       tab.click(word_at(tab, side, passage, shown))
       marked.push(at + offset)
+      if not altered.any(other => catches(pairs, at + offset, other)) {
+        ruling.false_alarms.push(left[pair.left[0]])
+      }
     }
 
     for at, pair in pairs {
       kind = pair.kind else continue
-      is_caught = marked.any(mark => catches(pairs, mark, at))
-      if is_caught { ruling.caught.push(kind) } else { ruling.missed.push(kind) }
+      ruling.findings.push(Finding {
+        passage,
+        kind,
+        left: pair.left.map(i => left[i]).join(" "),
+        right: pair.right.map(j => right[j]).join(" "),
+        is_caught: marked.any(mark => catches(pairs, mark, at)),
+      })
     }
-
-    ruling.false_alarms += marked.count(mark => not altered.any(at => catches(pairs, mark, at)))
   }
 
   ruling
@@ -103,18 +115,70 @@ fn invite(tab: BrowserTab, kinds: [Kind]) -> Size {
   sightings.size
 }
 
-fn expect_upheld(tab: BrowserTab, ruling: Ruling, known: Size) {
-  expect tab.count(css(".notes .caught")) == ruling.caught.size
-  expect tab.count(css(".notes .missed")) == ruling.missed.size
-  expect tab.count(css(".notes .false-alarm")) == ruling.false_alarms
-  expect tab.count(css(".incident")) == ruling.missed.size
+// What the note under a copy would say if its typist had made the slip, or none if they can't have.
+fn blame(kind: Kind, own: Str, other: Str) -> Text? {
+  (typed, meant) = (own.trim_suffix(",").trim_suffix("."), other.trim_suffix(",").trim_suffix("."))
+  match kind {
+    :comma if own.ends_with(",") => "A comma crept in after “{meant}”"
+    :comma => "The comma after “{meant}” fell out"
+    :swapped_digits => "{meant} became {typed}"
+    :doubled_word if own.size > other.size => "“{meant}” was typed twice"
+    :dropped_letter if own.size < other.size => "“{meant}” became “{typed}”"
+    :dropped_word if own.is_empty() => "“{meant}” was left out"
+    else => none
+  }
+}
 
+// Expects one note about the finding, and returns the copy that it's under and what it reports.
+fn read_note(tab: BrowserTab, finding: Finding) -> (Text, Sighting) {
+  outcome = if finding.is_caught { "Caught" } else { "Missed" }
+  var found = List<(Text, Sighting)>()
+  for (side, own, other) in [
+    ("left", finding.left, finding.right),
+    ("right", finding.right, finding.left),
+  ] {
+    slip = blame(finding.kind, own, other) else continue
+    notes = tab.texts(css("{passage_selector(side, finding.passage)} .notes li"))
+    for zone in Zone.all {
+      if notes.has("{outcome}. {slip} ({zone.name} of the line)") {
+        found.push((side, Sighting { kind: finding.kind, zone, was_missed: not finding.is_caught }))
+      }
+    }
+  }
+
+  expect found.size == 1
+  found[0]
+}
+
+// The text of the findings that one copy should highlight, in order.
+fn highlights(findings: [Finding], side: Str) -> Text {
+  findings
+    .map(it => if side == "left" { it.left } else { it.right })
+    .filter(it => not it.is_empty())
+    .join(" ")
+}
+
+// `known` is how many sightings the dossier had before.
+fn expect_upheld(tab: BrowserTab, ruling: Ruling, known: Size) {
+  caught = ruling.findings.filter(it => it.is_caught)
+  missed = ruling.findings.filter(it => not it.is_caught)
+  expect tab.count(css(".notes .caught")) == caught.size
+  expect tab.count(css(".notes .missed")) == missed.size
+  expect tab.texts(css(".notes .false-alarm"))
+    == ruling.false_alarms.map(word => "False alarm. Both copies have “{word}”")
+  expect tab.count(css(".incident")) == missed.size
+
+  notes = ruling.findings.map(finding => read_note(tab, finding))
   learned = json.decode<Dossier>(tab.stored(:local, "dossier") else "").sightings[known..].list()
-  for kind in Kind.all {
-    expect learned.count(it => it.kind == kind and it.was_missed)
-      == ruling.missed.count(it => it == kind)
-    expect learned.count(it => it.kind == kind and not it.was_missed)
-      == ruling.caught.count(it => it == kind)
+  expect learned.map(it => json.encode(it)).sorted()
+    == notes.map(note => json.encode(note.1)).sorted()
+
+  for side in ["left", "right"] {
+    expect tab.texts(css(".sheet.{side} .word.caught")).join(" ") == highlights(caught, side)
+    expect tab.texts(css(".sheet.{side} .word.missed")).join(" ") == highlights(missed, side)
+    expect tab.texts(css(".excerpt.{side} mark")).join(" ") == highlights(missed, side)
+    expect tab.count(css(".excerpt.{side} .at-fault"))
+      == notes.count(note => note.0 == side and note.1.was_missed and note.1.kind != :dropped_word)
   }
 }
 
@@ -128,7 +192,7 @@ test "every kind of alteration is caught from just the words that README.md says
   var untried = Kind.all.list()
   while not untried.is_empty() {
     ruling = mark_near_differences(tab, side, offset)
-    untried.retain(kind => not ruling.caught.has(kind) and not ruling.missed.has(kind))
+    untried.retain(kind => not ruling.findings.any(it => it.kind == kind))
     known = invite(tab, untried)
     submit(tab)
     expect_upheld(tab, ruling, known)

@@ -37,6 +37,14 @@ test "the minutes, the total and the headlines agree with what was played" {
   )
 }
 
+test "the posting goes by the share that was caught in the whole summit" {
+  careful_rounds = each(1, 3, 5)
+  tab = open_summit()
+  counts = play(tab, round => round < careful_rounds)
+  caught = counts[..careful_rounds].sum()
+  expect tab.texts(css(".title")) == [career.posting_for(caught, counts.sum() - caught, 0).title]
+}
+
 test "a perfect summit makes an ambassador, and its points stay the best" {
   tab = open_summit()
   best = play(tab, _ => true).sum(count => if count == 0 { 250 } else { 100 * count + 100 })

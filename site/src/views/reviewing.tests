@@ -62,6 +62,25 @@ test "signing copies that differ, and objecting to copies that agree, both cost 
   expect stamp(tab) == "Nothing wrong" and ledger(tab) == "1 false alarm|−40|This draft|−40"
 }
 
+test "catching everything and more is overzealous, and earns nothing for speed" {
+  tab = open_summit()
+  skip_to(tab, 2)
+  mark_all(tab, "left")
+  innocent = words(tab, "right", 0).size - 1
+  expect differences(tab).all(it => it.passage > 0 or it.right < innocent - 2)
+  tab.click(word_at(tab, "right", 0, innocent))
+  submit(tab)
+  expect stamp(tab) == "Overzealous"
+    and ledger(tab) == "2 caught|200|1 false alarm|−40|This draft|160"
+}
+
+test "a clean pair isn't signed for a player who runs out of time" {
+  tab = open_summit()
+  skip_to(tab, 0)
+  wait(3m)
+  expect stamp(tab) == "Out of time" and ledger(tab) == "This draft|0"
+}
+
 test "a miss makes the news, with an excerpt from each copy, and a catch doesn't" {
   tab = open_summit()
   skip_to(tab, 2)
@@ -72,6 +91,8 @@ test "a miss makes the news, with an excerpt from each copy, and a catch doesn't
   submit(tab)
 
   expect tab.count(css(".incident")) == 1 and tab.count(css(".quiet")) == 0
+  story = tab.texts(css(".incident > div > p"))[0]
+  expect story.ends_with(".") and story != tab.texts(css(".incident h3"))[0]
   [from_left, from_right] =
     tab.texts(css(".excerpt")).map(it => Text(it.split_text("…")[1])) else panic("there are two")
   expect left.contains(from_left) and not right.contains(from_left)
