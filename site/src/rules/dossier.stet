@@ -117,22 +117,6 @@ pub proof fn a_blind_spot_weighs_far_more(overlooked: Tally, noticed: Tally) {
 pub proof fn what_is_overlooked_weighs_more(overlooked: Tally, noticed: Tally) {
   require overlooked.missed >= noticed.missed and overlooked.caught <= noticed.caught
   claim overlooked.weight() >= noticed.weight()
-
-  share_grows(
-    4 * noticed.missed + 1,
-    4 * noticed.caught + 3,
-    4 * overlooked.missed + 1,
-    4 * overlooked.caught + 3,
-  )
-}
-
-// A share doesn't shrink if its part grows or the rest shrinks, even when it's rounded down.
-proof fn share_grows(part: Int, rest: Int, more: Int, less: Int) {
-  require 0 < part <= more and 0 < less <= rest
-  claim 1000 * more / (more + less) >= 1000 * part / (part + rest)
-
-  spec share = 1000 * part / (part + rest)
-  prove 0 <= share <= 1000 and share * rest <= (1000 - share) * part
 }
 
 // Each position holds as many of the raffle's tickets as its weight.

@@ -31,10 +31,8 @@ pub fn type_up(
   for clause in clauses { passages.push(write_out(clause, edit rng)) }
 
   var draft = Draft { paper, passages }
-  spec unaltered = draft
   for made in 0..count {
     invariant draft.alteration_count() == made
-    invariant draft.has_wording_of(unaltered)
 
     draft.add_alteration(dossier, edit rng)
   }

@@ -148,6 +148,11 @@ pub proof fn a_deletion_is_marked_from_either_side(
   prove words.has(previous) and words.has(next)
   prove words.last_where(it => it.place < place) is some(before) and before.place == place - 1
   prove words.first_where(it => it.place > place) is some(after) and after.place == place + 1
+
+  // From there, only the reach of the slip matters.
+  prove every word in words {
+    catches(article, side, word, alteration) == is_on_or_beside(mark_on(word, side), alteration)
+  }
 }
 
 // A word that's seen to differ from the other copy is never a false alarm.

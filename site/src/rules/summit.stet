@@ -64,6 +64,8 @@ pub proof fn some_pair_reads_alike(summit: Summit) {
   claim any it in summit.verdicts { it.draft.reads_alike() }
 
   draft.reads_alike_just_if_clean(summit.verdicts[0].draft)
+
+  // The pair that reads alike is the one that was planned with no alterations.
   if summit.alteration_counts.find(0) is some(round) {
     draft.reads_alike_just_if_clean(summit.verdicts[round].draft)
   }

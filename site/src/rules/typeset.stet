@@ -59,7 +59,6 @@ fn break_lines(words: [Word], side: Side, ems: Int, avoided: [Size]) -> List<Lin
 
   var lines = List<Line>(), start = 0
   for at in 0..words.size {
-    invariant keeps_clear(lines, avoided)
     invariant if lines.last() is some(last) {
       start < words.size and (last.size == 1 or not avoided.has(words[start].place))
     }

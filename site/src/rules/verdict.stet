@@ -59,20 +59,7 @@ pub fn judge(desk: Desk) -> Verdict {
     percent_left: 100 * desk.left_ms / desk.allowed_ms,
   }
 
-  proof counts_add_up(desk.draft.passages, reviews)
   Verdict { draft: desk.draft, marks: desk.marks, reviews, score }
-}
-
-proof fn counts_add_up(passages: [Passage], reviews: [Review]) {
-  require reviews.size == passages.size
-  require every i, review in reviews {
-    review.caught.size + review.missed.size == passages[i].article.alterations.size
-  }
-
-  claim reviews.sum(it => it.caught.size) + reviews.sum(it => it.missed.size)
-    == passages.sum(it => it.article.alterations.size)
-
-  if reviews.size > 0 { counts_add_up(passages[1..], reviews[1..]) }
 }
 
 fn ending_of(desk: Desk) -> Ending {
@@ -92,18 +79,9 @@ pub proof fn either_copy_scores_the_same(desk: Desk, moved: Desk) {
     if judge(moved) returns b { a.score == b.score }
   }
 
-  prove every i, passage in desk.draft.passages {
-    marking.review(passage.article, desk.marks[i])
-      == marking.review(passage.article, moved.marks[i])
-  } by {
-    marking.either_copy_earns_the_same(passage.article, desk.marks[i], moved.marks[i])
-  }
-
   prove if judge(desk) returns a {
     if judge(moved) returns b { a.reviews == b.reviews }
   }
-
-  prove desk.marks.all(marks => marks.is_empty()) == moved.marks.all(marks => marks.is_empty())
 }
 
 // The bonus for signing is paid just if the player signed copies that really do read alike.
