@@ -24,23 +24,31 @@ It's written in Stet, whose pages are experimental, and has only been tried in C
   the word before or after it. Swapped digits have to be marked on the number.
 - Dropped words are a fifth kind of alteration, which the brief doesn't list.
 - A position on a line is the third of the line that the word is in, in the copy that has the slip.
+  A line's first word is always at its start, and otherwise its last is always at its end.
 
 ## The rules that it keeps
 
 | Rule | Proved | Only tested |
 |-|-|-|
-| The copies differ by exactly the recorded alterations | An article's copies differ at a word just if an alteration is recorded there. Alterations can't cancel out, so the whole texts agree just if there are none. | That each slip is what its name says, and that a draft gets as many as were planned. Generated drafts are checked against a textbook edit distance. |
-| Some pairs have none | Every summit's plan has a draft with no alterations. | That the plan is followed, and that the first draft isn't clean. |
-| Line breaks and spacing never count | Breaking a copy into lines loses, repeats, moves and changes no word. | That the page draws those lines, and that they fit. That no line but the first begins at the same word in both copies. |
-| Either copy earns the same credit | Moving any marks to the same place in the other copy leaves an article's review unchanged. | That a click marks the right place, and the adding up of reviews into points. |
-| A deletion can be marked from either side | A mark on an alteration, or on either side of a dropped comma, letter or word, catches it and is no false alarm. | The same for the neighbors of a doubled word or an added comma. |
-| Judging is fair | Each alteration is either caught or missed. A catch needs a mark on it or beside it, and one mark catches one at most. A false alarm is always a marked word on which the copies agree. | That every other mark is a false alarm, and the exact points. |
-| Later drafts favor what you overlook | More misses and fewer catches never give a kind or a position less weight, and no weight is zero. The raffle gives each as many tickets as its weight. | Recording the misses, and that the drafts that are dealt really lean that way. |
-| Each miss comes back as an incident | | All of it. |
+| The copies differ by exactly the recorded alterations | An article's copies differ at a word just if an alteration is recorded there, and each slip is, to the letter, the edit that its name says. Alterations can't cancel out, so the whole texts agree just if there are none. | That the copies are no fewer edits apart than were recorded, by a textbook edit distance. That alterations fall in both copies, and all through the text. |
+| Some pairs have none | Each draft is dealt with as many alterations as were planned. In a summit that's played out, the first pair of copies differs and some later pair reads alike. | That any draft but the first may be the clean one. |
+| Dealing never hangs | Typing up a draft always ends. It panics if the draft has no room for an alteration, which is checked on every call. | That every stock clause has room, so that it never does. |
+| Line breaks and spacing never count | An article keeps the words of its text, and nothing else. Breaking a copy into lines loses, repeats, moves and changes no word, and each word carries its true place. | That the page draws those lines, and that they fit. |
+| The copies can't be matched by shape | No printed line but the first begins at the same word as a typed one, unless the line above it is a single word. | That this exception doesn't arise in the drafts that are dealt. |
+| Either copy earns the same credit | Moving any marks to the same place in the other copy changes no figure in the score. | That a click marks the word that was clicked. |
+| A deletion can be marked from either side | Each copy's lines have a word on each side of every alteration. Both catch a dropped letter, a dropped word or a doubled word. A comma is caught from the word before or after it, and swapped digits from the number alone. | The same, by clicking on the page. |
+| Judging is fair | An alteration is caught just if there's a mark on one of those words or on itself, and is otherwise missed. One mark catches one at most. Every other marked word is one false alarm, and the copies agree on it. Making or rubbing out a mark changes no other. | That the page passes the marks and the time to the desk. |
+| The score is right | It counts every alteration once, and a draft's points are exactly as given below. Signing pays just if the copies read alike. | The summit's totals, the posting, and running the clock. |
+| Later drafts favor what you overlook | Each alteration gives the dossier one sighting, with its kind, its position and whether it was missed. In a dossier of up to 60, a miss in place of a catch raises the weights of its kind and position, and no others. What's always missed weighs at least twice what never is, and no weight is zero. Kinds and positions are raffled with as many tickets as their weights, and what's planted is of the kind that was drawn. | Working out which third of a line a word is in, and planting an alteration there. That the saved dossier reaches the typists, and that the drafts that are dealt really lean its way. |
+| Each miss comes back as an incident | There's exactly one incident for each miss, with its article and topic, and none for anything else. | What the stories say, their order, and the paper and the strait that show them. |
 
-The proofs are about the rules in site/src/rules, and about calls that return. What the page shows
-is only tested. Those tests play as a person would: they read both copies off the screen, work out
-the differences for themselves, and compare the scores, corrections and charts with that.
+The proofs are about the rules in site/src/rules. Apart from the one that dealing ends, they're
+about calls that return, and don't rule out a panic. They take the random numbers to be fair.
+
+What the page shows is only tested. Those tests play as a person would: they read both copies off
+the screen, work out the differences for themselves, and compare the scores, corrections and charts
+with that. site/src/referee.tests marks on and around every kind of alteration, in each copy. No
+test has the clock's ticks come late, as they may on a busy machine.
 
 ## Other things that you'd notice
 
@@ -50,7 +58,8 @@ the differences for themselves, and compare the scores, corrections and charts w
 - When time runs out, your marks are judged as they stand. A clean pair isn't signed for you.
 - Pausing, or leaving the tab, stops the clock and covers the copies.
 - The typists pick a kind and a position by the dossier's odds. If the draft has no room for that
-  kind in that position, it goes elsewhere on the line.
+  kind in that position, it goes elsewhere on the line. If it has none anywhere, they pick again,
+  and after 100 tries they settle for a comma.
 - The browser keeps your last 60 alterations, your pace and your best score at each pace. It
   doesn't keep a summit in progress, so a reload ends it.
 
