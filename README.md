@@ -39,7 +39,7 @@ It's written in Stet, whose pages are experimental, and has only been tried in C
 | A deletion can be marked from either side | Each copy's lines have a word on each side of every alteration. Both catch a dropped letter, a dropped word or a doubled word. A comma is caught from the word before or after it, and swapped digits from the number alone. | The same, by clicking on the page. |
 | Judging is fair | An alteration is caught just if there's a mark on one of those words or on itself, and is otherwise missed. One mark catches one at most. Every other marked word is one false alarm, and the copies agree on it. Making or rubbing out a mark changes no other. | That the page passes the marks and the time to the desk. |
 | The score is right | It counts every alteration once, and a draft's points are exactly as given below. Signing pays just if the copies read alike. | The summit's totals, the posting, and running the clock. |
-| Later drafts favor what you overlook | Each alteration gives the dossier one sighting, with its kind, its position and whether it was missed. In a dossier of up to 60, a miss in place of a catch raises the weights of its kind and position, and no others. What's always missed weighs at least twice what never is, and no weight is zero. Kinds and positions are raffled with as many tickets as their weights, and what's planted is of the kind that was drawn. | Working out which third of a line a word is in, and planting an alteration there. That the saved dossier reaches the typists, and that the drafts that are dealt really lean its way. |
+| Later drafts favor what you overlook | Handing in gives one sighting of each alteration, with its kind, its position and whether it was missed. In a dossier of up to 60, a miss in place of a catch raises the weights of its kind and position, and no others. What's always missed weighs at least twice what never is, and no weight is zero. Kinds and positions are raffled with as many tickets as their weights. | Working out which third of a line a word is in. That the sightings are saved, that the saved dossier reaches the typists, that they plant what they drew, and that the drafts that are dealt really lean its way. |
 | Each miss comes back as an incident | There's exactly one incident for each miss, with its article and topic, and none for anything else. | What the stories say, their order, and the paper and the strait that show them. |
 
 The proofs are about the rules in site/src/rules. Apart from the one that dealing ends, they're
