@@ -72,3 +72,14 @@ test "a summit that's abandoned leaves nothing running in the next" {
   wait(1.5s)
   expect clock(tab) == ["1:09"]
 }
+
+test "glimpses between recesses are charged for, however short each one is" {
+  tab = open_summit()
+  for _ in 0..50 {
+    wait(90ms)
+    tab.press("p")
+    tab.press("escape")
+  }
+
+  expect clock(tab) == ["1:06"]
+}
