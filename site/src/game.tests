@@ -83,3 +83,65 @@ test "glimpses between recesses are charged for, however short each one is" {
 
   expect clock(tab) == ["1:06"]
 }
+
+// A few of the clock's ticks at most, so that steps fall on them and between them.
+type Milliseconds = Int where 0 <= it <= 250
+
+type Step = read(Milliseconds) | pause(Milliseconds) | look_away(Milliseconds) | toggle_mark
+
+const allowed_ms = 70_000
+
+// The dial is the only place where the page shows parts of a second.
+fn dial_ms(tab: BrowserTab) -> Int? {
+  dashes = try tab.attribute(css(".sweep"), "stroke-dasharray")
+  percent = try dashes.cut(' ').0.to_float()
+  (percent * F64(allowed_ms) / 100.0).round().to_int()
+}
+
+// Takes the steps on a new draft, and checks the page against a stopwatch. They use keys, which do
+// nothing once the draft is in.
+fn expect_true_clock(steps: [Step]) {
+  tab = open_summit()
+  tab.press("tab")
+  var left_ms = allowed_ms, is_marked = false
+  for step in steps {
+    match step {
+      :read(ms) => {
+        wait(Duration.from_ms(ms))
+        left_ms -= ms
+      }
+      :pause(ms) | :look_away(ms) => {
+        if step is :pause(_) { tab.press("p") } else { tab.hide() }
+        wait(Duration.from_ms(ms))
+        tab.show()
+        expect tab.is_visible(role(:dialog, "Recess")) == (left_ms > 0)
+        if left_ms > 0 { expect dial_ms(tab) == left_ms }
+        tab.press("escape")
+      }
+      :toggle_mark => {
+        tab.press("space")
+        if left_ms > 0 { is_marked = not is_marked }
+      }
+    }
+  }
+
+  tab.press("ctrl+enter")
+  expect tab.is_visible("Out of time") == (left_ms <= 0)
+  expect tab.count(css(".word.marked")) == Int(is_marked)
+}
+
+test "the clock runs for just the time that the copies are in sight" (steps: [Step; 10]) {
+  set_time_limit(2m)
+  expect_true_clock(steps)
+}
+
+test "what a player does counts just if time isn't up, even between two ticks" {
+  set_time_limit(2m)
+
+  last = each(Step.read(0), Step.pause(0), Step.look_away(0), Step.toggle_mark)
+  spare_ms = each(0, 1)
+
+  // The pause puts the ticks out of step with the deadline.
+  opening: List<Step> = [:read(250 - spare_ms), :pause(0)]
+  expect_true_clock(opening + List.filled(allowed_ms / 250 - 1, Step.read(250)) + [last])
+}
