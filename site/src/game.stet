@@ -13,6 +13,9 @@ const least_width_for_wide_paper = 1000
 pub var summit: Summit? = none
 pub var is_in_recess = false
 
+// The time since this has yet to come off the clock, if it's running.
+var charged_until = Clock.monotonic()
+
 live saved_dossier = storage.slot("dossier", Dossier {})
 live saved_bests = storage.slot("bests", Bests {})
 live saved_pace = storage.slot("pace", Pace.brisk)
@@ -31,13 +34,16 @@ pub fn choose_pace(chosen: Pace) { @saved_pace.set(chosen) }
 
 pub fn begin() {
   @summit = Summit(Random.below(1 << 53), @pace, paper_for_window(), @dossier)
+  start_clock()
 }
 
 pub fn toggle(passage: Size, mark: Mark) {
+  keep_time()
   if edit @summit is some(summit) { summit.toggle(passage, mark) }
 }
 
 pub fn hand_in() {
+  charge_for_time()
   sightings = if edit @summit is some(summit) { summit.hand_in() } else { return }
   @saved_dossier.change(it => it.record(sightings))
   if @summit is some(summit) and summit.is_complete() { record_best(summit.pace, summit.points()) }
@@ -47,6 +53,7 @@ fn record_best(pace: Pace, points: Int) { @saved_bests.change(it => it.record(pa
 
 pub fn advance() {
   if edit @summit is some(summit) { summit.advance(paper_for_window(), @dossier) }
+  start_clock()
 }
 
 pub action ask_to_forget() {
@@ -61,30 +68,44 @@ pub action ask_to_forget() {
   if is_sure { @saved_dossier.set(Dossier {}) }
 }
 
-pub fn call_recess() { @is_in_recess = @is_reading }
+pub fn call_recess() {
+  keep_time()
+  @is_in_recess = @is_reading
+}
 
-pub fn resume() { @is_in_recess = false }
+pub fn resume() {
+  @is_in_recess = false
+  start_clock()
+}
 
 pub fn walk_out() {
   @summit = none
   @is_in_recess = false
 }
 
+fn start_clock() { @charged_until = Clock.monotonic() }
+
+// Any part of a millisecond is left for the next charge.
+fn charge_for_time() {
+  if @is_in_recess { return }
+  ms = (Clock.monotonic() - @charged_until).ms()
+  @charged_until += Duration.from_ms(ms)
+  if edit @summit is some(summit) { summit.spend(ms) }
+}
+
+// The player acts between ticks, so the clock is brought up to date before each thing that they do.
+fn keep_time() {
+  charge_for_time()
+  if @summit?.stage is some(:reading(desk)) and desk.is_out_of_time() { hand_in() }
+}
+
 task run_clock {
   run while @is_reading and not @is_in_recess
 
-  var last_tick = Clock.monotonic()
   loop {
     await sleep(100ms)
-    now = Clock.monotonic()
-    spend((now - last_tick).ms())
-    last_tick = now
+    keep_time()
   }
-}
-
-fn spend(ms: Int) {
-  if edit @summit is some(summit) { summit.spend(ms) }
-  if @summit?.stage is some(:reading(desk)) and desk.is_out_of_time() { hand_in() }
 }
 
 // Nobody should lose a draft by looking at another tab.
