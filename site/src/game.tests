@@ -111,7 +111,13 @@ fn expect_true_clock(steps: [Step]) {
         left_ms -= ms
       }
       :pause(ms) | :look_away(ms) => {
-        if step is :pause(_) { tab.press("p") } else { tab.hide() }
+        if step is :pause(_) {
+          tab.press("p")
+          wait(Duration.from_ms(ms))
+        }
+
+        // A player who has paused may well look away too.
+        tab.hide()
         wait(Duration.from_ms(ms))
         tab.show()
         expect tab.is_visible(role(:dialog, "Recess")) == (left_ms > 0)
