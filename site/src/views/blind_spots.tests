@@ -42,6 +42,15 @@ test "the chart counts misses by kind and by place, and gives the odds" {
     == ["Expect more dropped letters, and more slips at the end of a line."]
 }
 
+test "a good reader who misses one comma in four, and nothing else, is told so" {
+  caught =
+    Kind.all.flat_map(kind => Zone.all.map(zone => Sighting { kind, zone, was_missed: false }))
+  missed = Zone.all.map(zone => Sighting { kind: :comma, zone, was_missed: true })
+  tab = open_dossier_of(caught.repeat(3) + missed)
+  expect tab.texts(css(".kind-odds")) == ["41%", "15%", "15%", "15%", "15%"]
+  expect tab.texts(css("dialog .outlook")) == ["Expect more changed commas."]
+}
+
 test "the dossier is only destroyed if the player confirms it" {
   tab = open_dossier_of([Sighting { kind: :comma, zone: :start, was_missed: true }])
   tab.click("Feed it to a goat")
