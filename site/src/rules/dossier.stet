@@ -168,6 +168,37 @@ fn favorite(weights: [Int]) -> Size? {
   if weight > fresh and weight * weights.size > weights.sum() { heaviest } else { none }
 }
 
-pub fn Dossier.weakest_kind(self) -> Kind? { favorite(@kind_weights()).map(i => Kind.all[i]) }
+// A weak spot is something that the player has missed, and that has better than even odds.
+spec fn Dossier.is_weak_kind(self, kind: Kind) -> Bool {
+  @tally_of_kind(kind).missed > 0
+    and @kind_weights()[Int(kind)] * Kind.all.size > @kind_weights().sum()
+}
 
-pub fn Dossier.weakest_zone(self) -> Zone? { favorite(@zone_weights()).map(i => Zone.all[i]) }
+spec fn Dossier.is_weak_zone(self, zone: Zone) -> Bool {
+  @tally_of_zone(zone).missed > 0
+    and @zone_weights()[Int(zone)] * Zone.all.size > @zone_weights().sum()
+}
+
+pub fn Dossier.weakest_kind(self) -> Kind? {
+  claim if result is some(named) { @is_weak_kind(named) }
+
+  // No weak spot is passed over, but for one that's at least as weak.
+  claim every kind: Kind {
+    if @is_weak_kind(kind) {
+      result is some(named) and @kind_weights()[Int(named)] >= @kind_weights()[Int(kind)]
+    }
+  }
+
+  favorite(@kind_weights()).map(i => Kind.all[i])
+}
+
+pub fn Dossier.weakest_zone(self) -> Zone? {
+  claim if result is some(named) { @is_weak_zone(named) }
+  claim every zone: Zone {
+    if @is_weak_zone(zone) {
+      result is some(named) and @zone_weights()[Int(named)] >= @zone_weights()[Int(zone)]
+    }
+  }
+
+  favorite(@zone_weights()).map(i => Zone.all[i])
+}

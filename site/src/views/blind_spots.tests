@@ -51,6 +51,18 @@ test "a good reader who misses one comma in four, and nothing else, is told so" 
   expect tab.texts(css("dialog .outlook")) == ["Expect more changed commas."]
 }
 
+test "the outlook denies any weakness just if nothing was missed" (
+  caught: List<(Kind, Zone)>,
+  missed: List<(Kind, Zone)>,
+) {
+  // Misses that are spread evenly favor nothing, and would seldom be drawn.
+  evenly = Kind.all.flat_map(kind => Zone.all.map(zone => (kind, zone))).repeat(each(0, 1))
+  var file = Dossier {}
+  file.record(caught.map(((kind, zone)) => Sighting { kind, zone, was_missed: false }))
+  file.record((missed + evenly).map(((kind, zone)) => Sighting { kind, zone, was_missed: true }))
+  expect outlook(file).contains("no weakness") == (missed + evenly).is_empty()
+}
+
 test "the dossier is only destroyed if the player confirms it" {
   tab = open_dossier_of([Sighting { kind: :comma, zone: :start, was_missed: true }])
   tab.click("Feed it to a goat")
