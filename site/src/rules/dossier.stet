@@ -46,18 +46,22 @@ fn Tally.weight(self) -> Int {
 fn thousandths(part: Int, rest: Int) -> Int { 1000 * part / (part + rest) }
 
 // These are in the order of `Kind.all` and of `Zone.all`.
+fn Dossier.kind_tallies(self) -> List<Tally> { Kind.all.map(kind => @tally(it => it.kind == kind)) }
+
+fn Dossier.zone_tallies(self) -> List<Tally> { Zone.all.map(zone => @tally(it => it.zone == zone)) }
+
 pub fn Dossier.kind_weights(self) -> List<Int> {
   claim result.size == Kind.all.size
   claim every kind: Kind { result[Int(kind)] == @tally_of_kind(kind).weight() }
 
-  Kind.all.map(kind => @tally(it => it.kind == kind).weight())
+  @kind_tallies().map(it => it.weight())
 }
 
 pub fn Dossier.zone_weights(self) -> List<Int> {
   claim result.size == Zone.all.size
   claim every zone: Zone { result[Int(zone)] == @tally_of_zone(zone).weight() }
 
-  Zone.all.map(zone => @tally(it => it.zone == zone).weight())
+  @zone_tallies().map(it => it.weight())
 }
 
 // These count the sightings without `tally`, which they check.
@@ -160,12 +164,13 @@ pub fn Dossier.draw_zone(self, edit rng: Rng) -> Zone {
   Zone.all[raffle(@zone_weights(), edit rng)]
 }
 
-// The heaviest position, if misses have lifted it above both the average and a fresh start.
-fn favorite(weights: [Int]) -> Size? {
-  heaviest = try weights.find_max_by(weight => weight)
-  weight = weights[heaviest]
-  fresh = Tally { caught: 0, missed: 0 }.weight()
-  if weight > fresh and weight * weights.size > weights.sum() { heaviest } else { none }
+// The heaviest position that has a miss, if it's above the average. One that hasn't come up yet may
+// be heavier, but says nothing about the player.
+fn favorite(tallies: [Tally]) -> Size? {
+  weights = tallies.map(it => it.weight())
+  heaviest = try tallies.find_max_by(it => if it.missed > 0 { it.weight() } else { 0 })
+  is_above_average = weights[heaviest] * weights.size > weights.sum()
+  if tallies[heaviest].missed > 0 and is_above_average { heaviest } else { none }
 }
 
 // A weak spot is something that the player has missed, and that has better than even odds.
@@ -189,7 +194,7 @@ pub fn Dossier.weakest_kind(self) -> Kind? {
     }
   }
 
-  favorite(@kind_weights()).map(i => Kind.all[i])
+  favorite(@kind_tallies()).map(i => Kind.all[i])
 }
 
 pub fn Dossier.weakest_zone(self) -> Zone? {
@@ -200,5 +205,5 @@ pub fn Dossier.weakest_zone(self) -> Zone? {
     }
   }
 
-  favorite(@zone_weights()).map(i => Zone.all[i])
+  favorite(@zone_tallies()).map(i => Zone.all[i])
 }

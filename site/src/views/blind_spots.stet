@@ -20,6 +20,8 @@ pub fn outlook(file: Dossier) -> Text {
       "Expect more {kind.label.lower_ascii()}, and more slips {zone.phrase} of a line."
     (some(kind), none) => "Expect more {kind.label.lower_ascii()}."
     (none, some(zone)) => "Expect more slips {zone.phrase} of a line."
+    (none, none) if file.sightings.any(it => it.was_missed) =>
+      "The typists have noted what you missed, but see no pattern in it yet."
     (none, none) => "The typists know of no weakness. They are watching."
   }
 }
