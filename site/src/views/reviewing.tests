@@ -1,4 +1,4 @@
-import test_tabs { BrowserTab, css, wait }
+import test_tabs { BoundingBox, BrowserTab, css, wait }
 import ../player { differences, mark, mark_all, open_summit, skip_to, submit, word_at, words }
 import ../rules/summit { draft_count }
 
@@ -79,6 +79,22 @@ test "a clean pair isn't signed for a player who runs out of time" {
   skip_to(tab, 0)
   wait(3m)
   expect stamp(tab) == "Out of time" and ledger(tab) == "This draft|0"
+}
+
+// Clicks wherever the middle of the box is now, whatever has come to be there.
+fn click_in(tab: BrowserTab, box: BoundingBox) {
+  tab.point_at(css("html"), box.x + box.width / 2.0, box.y + box.height / 2.0)
+  tab.pointer_down()
+  tab.pointer_up()
+}
+
+test "a click that was meant for a word as time ran out doesn't skip the news" {
+  tab = open_summit()
+  aimed_at = tab.bounding_box(word_at(tab, "left", 1, 1))
+  wait(70.3s)
+  expect tab.bounding_box("Next draft").overlaps(aimed_at)
+  click_in(tab, aimed_at)
+  expect tab.is_visible("Out of time") and tab.count(css(".incident")) > 0
 }
 
 test "a miss makes the news, with an excerpt from each copy, and a catch doesn't" {
