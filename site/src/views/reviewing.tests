@@ -97,6 +97,24 @@ test "a click that was meant for a word as time ran out doesn't skip the news" {
   expect tab.is_visible("Out of time") and tab.count(css(".incident")) > 0
 }
 
+test "no control takes a click until the player can have seen that time ran out" {
+  set_time_limit(2m)
+
+  // The window is tall enough to have every control in reach.
+  tab = open_summit()
+  tab.resize(each(390, 1280), 2400)
+  wait(70.7s)
+  review = tab.screen()
+  for control in tab.bounding_boxes(css("button")) {
+    click_in(tab, control)
+    expect tab.screen() == review
+  }
+
+  wait(0.5s)
+  click_in(tab, tab.bounding_box("Next draft"))
+  expect tab.is_visible("Draft 2 of 6")
+}
+
 test "a miss makes the news, with an excerpt from each copy, and a catch doesn't" {
   tab = open_summit()
   skip_to(tab, 2)
