@@ -1,3 +1,5 @@
+.unexpected { pointer-events: none; }
+
 .report {
   display: grid;
   grid-template-columns: 20rem minmax(0, 1fr);

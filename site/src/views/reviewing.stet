@@ -8,10 +8,20 @@ import ./newspaper { Newspaper }
 import ./scorecard { Scorecard }
 import ./strait { Strait }
 
+const time_to_notice = 1s
+
 pub view Reviewing(summit: Summit) {
+  // If the clock ended the draft, the next click may still be meant for one of its words.
+  var is_unexpected = summit.verdicts.last()?.score.ending == :timed_out
+
+  task let_the_player_notice {
+    await sleep(time_to_notice)
+    @is_unexpected = false
+  }
+
   verdict = summit.verdicts.last() else return
 
-  <main>
+  <main class.unexpected={@is_unexpected}>
     <div class="report">
       <div class="stack">
         <Scorecard score={verdict.score}>
