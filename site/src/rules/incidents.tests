@@ -28,6 +28,13 @@ test "a dropped letter that makes a pun has its own incident" {
   expect report(8, :dropped_letter(2)).story.contains("“grze”")
 }
 
+test "the clause about whales can be mistyped to be about Wales" {
+  clause = clauses.stock.first_where(it => it.text.contains("Whales")) else panic("it's in stock")
+  var whales = article.Article(clause.text)
+  place = whales.agreed.find("Whales") else panic("it's a whole word")
+  expect whales.alter(Alteration { place, side: :left, slip: :dropped_letter(1) })
+}
+
 test "every pun can be made in some clause" {
   words = clauses.stock.flat_map(clause => article.Article(clause.text).agreed)
   for pun in puns.all {
