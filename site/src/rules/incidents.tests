@@ -35,13 +35,41 @@ test "the clause about whales can be mistyped to be about Wales" {
   expect whales.alter(Alteration { place, side: :left, slip: :dropped_letter(1) })
 }
 
-test "every pun can be made in some clause" {
-  words = clauses.stock.flat_map(clause => article.Article(clause.text).agreed)
-  for pun in puns.all {
-    expect words.any(
-      word => Kind.dropped_letter.slips_in(word).any(it => puns.made_by(it, word) == pun)
-    )
+// The reports on every alteration that the passage would take, as its first miss and as a later
+// one.
+fn possible_reports(passage: Passage) -> List<Report> {
+  var reports = List<Report>()
+  for place, word in passage.article.agreed {
+    for slip in Kind.all.flat_map(kind => kind.slips_in(word)) {
+      alteration = Alteration { place, side: :left, slip }
+      var trial = copy passage.article
+      if not trial.alter(alteration) { continue }
+      for is_first in [true, false] {
+        reports.push(report_on(passage, alteration, is_first: is_first))
+      }
+    }
   }
+
+  reports
+}
+
+test "every incident that's written can come of some alteration" {
+  set_time_limit(2m)
+
+  terms = grazing([]).terms
+  var headlines = List<Text>()
+  for clause in clauses.stock {
+    reports =
+      possible_reports(Passage { clause, terms, article: article.Article(terms.fill(clause.text)) })
+    expect reports.any(it => it.story.ends_with(terms.fill(clause.fallout)))
+    expect reports.any(it => it.story == terms.fill(clause.miscount).replace("<wrong>", "52"))
+    headlines.extend(reports.map(it => it.headline))
+  }
+
+  miscounts: List<Text> = ["History moved", "Document", "Markets reel"]
+  disputes: List<Text> = ["Comma occupies", "Comma feared", "Second", "Search", "Nation demands"]
+  written = puns.all.map(it => it.headline) + miscounts + disputes
+  expect written.filter(opening => not headlines.any(it => it.starts_with(opening))) == []
 }
 
 test "each miss has its own incident, and a catch has none" {
