@@ -1,5 +1,6 @@
 // The stock of clauses that treaties are made from, and what goes wrong when each is mistyped.
-// Words in angle brackets are filled in by drafting.stet.
+// Words in angle brackets are filled in by drafting.stet. A clause's first and last words are
+// never altered, so a pun or a number that's there can't cause an incident.
 
 pub type Topic = goats | ferries | fishing
 
@@ -61,7 +62,7 @@ const goat_clauses: List<Clause> = [
   },
   Clause {
     topic: :goats,
-    text: "Bleating is forbidden within <number> yards of the border, except by <mood> goats, or by ministers who have first paid <fine> crowns.",
+    text: "All bleating is forbidden within <number> yards of the border, except by <mood> goats, or by ministers who have first paid <fine> crowns.",
     miscount: "The quiet zone has been redrawn at <wrong> yards, straight through the opera house.",
     headline: "Parliament silenced",
     fallout: "Officers unable to tell the difference have closed Parliament. Productivity has doubled.",
@@ -179,7 +180,7 @@ const fishing_clauses: List<Clause> = [
   },
   Clause {
     topic: :fishing,
-    text: "Whales are not fish, but may be treated as islands for <number> days, if they keep still and the <official> has stamped Form <form>.",
+    text: "Whereas Whales are not fish, they may be treated as islands for <number> days, if they keep still and have Form <form> stamped by the <official>.",
     miscount: "A whale was let for <wrong> days, and nobody told the whale.",
     headline: "New province swims away",
     fallout: "It was last seen heading west with a post office and a small garrison.",

@@ -15,8 +15,8 @@ pub const all: List<Pun> = [
     "Inspectors measure the bards weekly. Most run long.",
   ),
   pun(
-    "Bleating",
-    "Beating",
+    "bleating",
+    "beating",
     "Omelets now impossible",
     "Eggs, carpets and rival football teams are all protected.",
   ),
