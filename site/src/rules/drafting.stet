@@ -75,7 +75,8 @@ pub fn shuffled_clauses(edit rng: Rng) -> List<Clause> {
   for edit pile in piles { rng.shuffle(edit pile) }
 
   var deck = List<Clause>()
-  while deck.size < clauses.stock.size {
+  tallest = piles.map(pile => pile.size).max() else panic("there are clauses in stock")
+  for _ in 0..tallest {
     for edit pile in piles {
       if pile.pop() is some(clause) { deck.push(clause) }
     }

@@ -72,6 +72,7 @@ pub proof fn some_pair_reads_alike(summit: Summit) {
 }
 
 pub fn Summit.new(seed: Int, pace: Pace, paper: Paper, dossier: Dossier) -> Summit {
+  claim terminates
   claim result.stage is :reading(_) and result.verdicts.is_empty() and result.pace == pace
 
   var rng = random.new(seed)
@@ -99,6 +100,7 @@ fn plan_alterations(edit rng: Rng) -> List<Size> {
 
 // Goes on from a review to the next draft, or to the end.
 pub fn Summit.advance(edit self, paper: Paper, dossier: Dossier) {
+  claim terminates
   claim @verdicts == old @verdicts and @pace == old @pace
   claim if old @stage is not :reviewing {
     identical(self, old self)
