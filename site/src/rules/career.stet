@@ -29,6 +29,7 @@ pub fn Bests.at(self, pace: Pace) -> Int? { @points.get(pace.name) }
 
 pub fn Bests.record(edit self, pace: Pace, points: Int) {
   claim @at(pace) == max(points, old @at(pace) else points)
+  claim every other: Pace { other == pace or @at(other) == old @at(other) }
 
   @points[pace.name] = max(points, @at(pace) else points)
 }
