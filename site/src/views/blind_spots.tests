@@ -88,7 +88,7 @@ test "two tabs that play at once both add to the dossier, which outlasts a reloa
 }
 
 test "both the first draft and the next follow the saved dossier" {
-  set_time_limit(2m)
+  set_time_limit(4m)
 
   round = each(0, 1)
   sightings = Kind.all.flat_map(kind => {
@@ -99,7 +99,7 @@ test "both the first draft and the next follow the saved dossier" {
 
   tab = open_tab("/")
   var notes = List<Text>()
-  while notes.size < 20 {
+  while notes.size < 60 {
     plant_dossier(tab, sightings)
     tab.click("Open the summit")
     submit(tab)
