@@ -137,7 +137,6 @@ fn expect_true_clock(steps: [Step]) {
 }
 
 test "the clock runs for just the time that the copies are in sight" (steps: [Step; 10]) {
-  set_time_limit(2m)
   expect_true_clock(steps)
 }
 
