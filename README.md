@@ -17,6 +17,16 @@ It's written in Stet, whose pages are experimental, and has only been tried in C
     stet test           # runs the tests, some of them in Chromium
     stet release        # writes the site to site/dist
 
+## Questions for the owner
+
+- **Should a summit outlast a reload?** Today a reload, a closed tab or "Abandon the summit" ends
+  it without asking, and a leisurely one can take over 20 minutes. The dossier keeps the drafts that
+  were handed in, but the points are lost. The page could ask first, or save the summit.
+- **Should a kind that's been missed always outweigh one that hasn't?** Today a kind or a position
+  that hasn't come up counts as a quarter missed, so that the typists try it. One comma missed in
+  five is therefore a little less likely than a kind that you've yet to meet. Starting from nothing
+  would follow the brief more strictly, but one early miss would then crowd out the rest.
+
 ## Where the brief was open
 
 - "A deletion can be marked from the word on either side" is read generously. A dropped letter, a
@@ -32,23 +42,26 @@ It's written in Stet, whose pages are experimental, and has only been tried in C
 |-|-|-|
 | The copies differ by exactly the recorded alterations | An article's copies differ at a word just if an alteration is recorded there, and each slip is, to the letter, the edit that its name says. Alterations can't cancel out, so the whole texts agree just if there are none. | That the copies are no fewer edits apart than were recorded, by a textbook edit distance. That alterations fall in both copies, and all through the text. |
 | Some pairs have none | Each draft is dealt with as many alterations as were planned. In a summit that's played out, the first pair of copies differs and some later pair reads alike. | That any draft but the first may be the clean one. |
-| Dealing never hangs | Typing up a draft always ends. It panics if the draft has no room for an alteration, which is checked on every call. | That every stock clause has room, so that it never does. |
+| Dealing never hangs | Opening a summit and dealing a draft always end. Dealing panics if the draft has no room for an alteration, which is checked on every call. | That every stock clause has room, so that it never does. |
 | Line breaks and spacing never count | An article keeps the words of its text, and nothing else. Breaking a copy into lines loses, repeats, moves and changes no word, and each word carries its true place. | That the page draws those lines, and that they fit. |
 | The copies can't be matched by shape | No printed line but the first begins at the same word as a typed one, unless the line above it is a single word. | That this exception doesn't arise in the drafts that are dealt. |
 | Either copy earns the same credit | Moving any marks to the same place in the other copy changes no figure in the score. | That a click marks the word that was clicked. |
 | A deletion can be marked from either side | Each copy's lines have a word on each side of every alteration. Both catch a dropped letter, a dropped word or a doubled word. A comma is caught from the word before or after it, and swapped digits from the number alone. | The same, by clicking on the page. |
 | Judging is fair | An alteration is caught just if there's a mark on one of those words or on itself, and is otherwise missed. One mark catches one at most. Every other marked word is one false alarm, and the copies agree on it. Making or rubbing out a mark changes no other. | That the page passes the marks and the time to the desk. |
-| The score is right | It counts every alteration once, and a draft's points are exactly as given below. Signing pays just if the copies read alike. | The summit's totals, the posting, and running the clock. |
+| The score is right | It counts every alteration once, and a draft's points are exactly as given below. Signing pays just if the copies read alike. | The summit's totals and the posting. That the clock runs for just the time that the copies are in sight, and that nothing counts once it's up. |
+| A best score is kept | Recording a score keeps the higher of it and that pace's best, and changes no other pace's. | That it's recorded when the last draft is in, and saved. |
 | Later drafts favor what you overlook | Handing in gives one sighting of each alteration, with its kind, its position and whether it was missed. In a dossier of up to 60, a miss in place of a catch raises the weights of its kind and position, and no others. What's always missed weighs at least twice what never is, and no weight is zero. Kinds and positions are raffled with as many tickets as their weights. | Working out which third of a line a word is in. That the sightings are saved, that the saved dossier reaches the typists, that they plant what they drew, and that the drafts that are dealt really lean its way. |
-| Each miss comes back as an incident | There's exactly one incident for each miss, with its article and topic, and none for anything else. | What the stories say, their order, and the paper and the strait that show them. |
+| You're told what you overlook | The kind and the position that are named as weak have been missed, and have better odds than the average. If there's any such, the one with the best odds is named. | That the page puts them into words, and says "no weakness" just if the dossier has no miss. |
+| Each miss comes back as an incident | There's exactly one incident for each miss, with its article and topic, and none for anything else. | What the stories say, their order, that each of them can happen, and the paper and the strait that show them. |
 
-The proofs are about the rules in site/src/rules. Apart from the one that dealing ends, they're
+The proofs are about the rules in site/src/rules. Apart from those that dealing ends, they're
 about calls that return, and don't rule out a panic. They take the random numbers to be fair.
 
 What the page shows is only tested. Those tests play as a person would: they read both copies off
 the screen, work out the differences for themselves, and compare the scores, corrections and charts
 with that. site/src/referee.tests marks on and around every kind of alteration, in each copy. No
-test has the clock's ticks come late, as they may on a busy machine.
+test has the clock's ticks come late, as they may on a busy machine, but a clock that counted ticks
+would fail the tests that act between two.
 
 ## Other things that you'd notice
 
@@ -56,12 +69,13 @@ test has the clock's ticks come late, as they may on a busy machine.
   A draft with no mistakes earns up to 100 more for the time that's left. Several marks on one
   alteration, or on one innocent word, count once.
 - When time runs out, your marks are judged as they stand. A clean pair isn't signed for you.
+  The review then ignores the pointer for a second, in case a click was on its way to a word.
+- An article's first and last words are never altered.
 - Pausing, or leaving the tab, stops the clock and covers the copies.
 - The typists pick a kind and a position by the dossier's odds. If the draft has no room for that
   kind in that position, it goes elsewhere on the line. If it has none anywhere, they pick again,
   and after 100 tries they settle for a comma.
-- The browser keeps your last 60 alterations, your pace and your best score at each pace. It
-  doesn't keep a summit in progress, so a reload ends it.
+- The browser keeps your last 60 alterations, your pace and your best score at each pace.
 
 ## The code
 

@@ -173,7 +173,7 @@ fn favorite(tallies: [Tally]) -> Size? {
   if tallies[heaviest].missed > 0 and is_above_average { heaviest } else { none }
 }
 
-// A weak spot is something that the player has missed, and that has better than even odds.
+// A weak spot is something that the player has missed, and that has better odds than the average.
 spec fn Dossier.is_weak_kind(self, kind: Kind) -> Bool {
   @tally_of_kind(kind).missed > 0
     and @kind_weights()[Int(kind)] * Kind.all.size > @kind_weights().sum()
