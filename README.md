@@ -17,15 +17,21 @@ It's written in Stet, whose pages are experimental, and has only been tried in C
     stet test           # runs the tests, some of them in Chromium
     stet release        # writes the site to site/dist
 
-## Questions for the owner
+## A summit outlasts a reload
 
-- **Should a summit outlast a reload?** Today a reload, a closed tab or "Abandon the summit" ends
-  it without asking, and a leisurely one can take over 20 minutes. The dossier keeps the drafts that
-  were handed in, but the points are lost. The page could ask first, or save the summit.
-- **Should a kind that's been missed always outweigh one that hasn't?** Today a kind or a position
-  that hasn't come up counts as a quarter missed, so that the typists try it. One comma missed in
-  five is therefore a little less likely than a kind that you've yet to meet. Starting from nothing
-  would follow the brief more strictly, but one early miss would then crowd out the rest.
+- Opening the page brings back the unfinished summit, with its title, pace, points and earlier
+  results. Once it's closed or abandoned, a reload shows the first screen.
+- A draft that was being read comes back in recess, covered, with the same words on the same lines,
+  the same marks and the time that it had left. A review comes back as it was.
+- Reloading gains nothing: no time, no different draft and no second try. It costs a quarter of a
+  second at most, and time away costs nothing. Each alteration that's handed in counts once in the
+  points and once in the dossier, and each miss is one incident.
+- "Abandon the summit" asks first. Declining returns to the recess.
+- **Two tabs:** there's one summit, which every tab shows, and only the tab that was used last can
+  have the copies in sight. The others are in recess, and follow what it does.
+- A saved summit that can't be read, or can't come back just as it was, is dropped, and the dossier
+  and best scores are unharmed. If the browser won't save, the game still plays, but a reload then
+  ends the summit.
 
 ## Where the brief was open
 
@@ -72,6 +78,8 @@ would fail the tests that act between two.
   The review then ignores the pointer for a second, in case a click was on its way to a word.
 - An article's first and last words are never altered.
 - Pausing, or leaving the tab, stops the clock and covers the copies.
+- A kind or a position that hasn't come up counts as a quarter missed, so that the typists try
+  everything. It can therefore outweigh one that you seldom miss.
 - The typists pick a kind and a position by the dossier's odds. If the draft has no room for that
   kind in that position, it goes elsewhere on the line. If it has none anywhere, they pick again,
   and after 100 tries they settle for a comma.
