@@ -52,16 +52,20 @@ view Story(incident: Incident, article: Article) {
   </article>
 }
 
-// The altered place in one copy, between its two neighbors.
+// The altered place in one copy, between its two neighbors. An ellipsis stands for any words beyond.
 view Excerpt(article: Article, alteration: Alteration, side: Side) {
   live reading = article.reading(side, alteration.place).join(" ")
+  live before = alteration.place - 1
+  live after = alteration.place + 1
 
   <p class="excerpt {side.name}">
     <span class="sr-only">"{side.delegation}: "</span>
-    "…{article.agreed[alteration.place - 1]} "
+    if @before > 0 { "…" }
+    "{article.agreed[@before]} "
     if not @reading.is_empty() {
       <mark class.at-fault={side == alteration.side}>{@reading}</mark> " "
     }
-    "{article.agreed[alteration.place + 1]}…"
+    {article.agreed[@after]}
+    if @after < article.agreed.size - 1 { "…" }
   </p>
 }

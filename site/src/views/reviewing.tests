@@ -115,6 +115,11 @@ test "no control takes a click until the player can have seen that time ran out"
   expect tab.is_visible("Draft 2 of 6")
 }
 
+// These leave out the delegation's name, which only a screen reader gets.
+fn excerpts(tab: BrowserTab, selector: Str) -> List<Text> {
+  tab.texts(css(selector)).map(it => Text(it.cut_text(": ").1 else panic("it has a name")))
+}
+
 test "a miss makes the news, with an excerpt from each copy, and a catch doesn't" {
   tab = open_summit()
   skip_to(tab, 2)
@@ -128,9 +133,36 @@ test "a miss makes the news, with an excerpt from each copy, and a catch doesn't
   story = tab.texts(css(".incident > div > p"))[0]
   expect story.ends_with(".") and story != tab.texts(css(".incident h3"))[0]
   [from_left, from_right] =
-    tab.texts(css(".excerpt")).map(it => Text(it.split_text("…")[1])) else panic("there are two")
+    excerpts(tab, ".excerpt").map(it => it.replace("…", "")) else panic("there are two")
   expect left.contains(from_left) and not right.contains(from_left)
   expect right.contains(from_right) and not left.contains(from_right)
+}
+
+test "an excerpt has an ellipsis just where words are left out" {
+  set_time_limit(2m)
+
+  tab = open_summit()
+  var shapes = Set<(Bool, Bool)>()
+
+  // It plays until it has missed a second word, a last word but one, and one in between.
+  while shapes.size < 3 {
+    found = differences(tab)
+    copies =
+      ["left", "right"].map(side => (side, found.map(it => words(tab, side, it.passage).join(" "))))
+    submit(tab)
+    for (side, articles) in copies {
+      for i, excerpt in excerpts(tab, ".excerpt.{side}") {
+        quoted = excerpt.replace("…", "")
+        shape = (articles[i].starts_with(quoted), articles[i].ends_with(quoted))
+        expect articles[i].contains(quoted)
+        expect (not excerpt.starts_with("…"), not excerpt.ends_with("…")) == shape
+        shapes.add(shape)
+      }
+    }
+
+    tab.click("Carry on")
+    if tab.is_visible("Open another summit") { tab.click("Open another summit") }
+  }
 }
 
 test "with nothing missed, there's no news" {
