@@ -42,10 +42,19 @@ test "a catch, a miss and a false alarm are each scored, and shown where they we
   submit(tab)
 
   expect stamp(tab) == "Slipped past"
+  expect tab.texts(css(".remark")) == ["You sent it back, but not for everything."]
   expect ledger(tab) == "1 caught|100|1 missed|−50|1 false alarm|−40|This draft|10"
   expect tab.texts(css(".word.false-alarm")) == [innocent_text]
   expect tab.count(css(".right .notes .false-alarm")) == 1 and tab.count(css(".notes li")) == 3
   expect tab.count(css(".notes .missed")) == 1 and tab.count(css(".word.missed")) >= 1
+}
+
+test "a draft that's sent back with nothing caught was sent back for the wrong reasons" {
+  tab = open_summit()
+  player.raise_false_alarm(tab)
+  submit(tab)
+  expect stamp(tab) == "Slipped past" and tab.count(css(".notes .caught")) == 0
+  expect tab.texts(css(".remark")) == ["You sent it back, for all the wrong reasons."]
 }
 
 test "signing copies that differ, and objecting to copies that agree, both cost points" {

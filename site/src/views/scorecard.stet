@@ -8,6 +8,7 @@ table Stamp    | words: Str        | remark: Str {
   overzealous  | "Overzealous"     | "You caught everything, and some things that weren't there."
   imagined     | "Nothing wrong"   | "The copies agreed. Both typists are hurt."
   slipped      | "Slipped past"    | "You sent it back, but not for everything."
+  misguided    | "Slipped past"    | "You sent it back, for all the wrong reasons."
   signed_badly | "Signed in error" | "The copies differed, and now both are the law."
   late         | "Out of time"     | "The draft was taken from your hands as it stood."
 }
@@ -17,7 +18,7 @@ fn stamp_for(score: Score) -> Stamp {
     :timed_out => :late
     :signed => if score.were_copies_alike() { :ratified } else { :signed_badly }
     :sent_back if score.were_copies_alike() => :imagined
-    :sent_back if score.missed > 0 => :slipped
+    :sent_back if score.missed > 0 => if score.caught > 0 { :slipped } else { :misguided }
     :sent_back => if score.is_flawless() { :spotless } else { :overzealous }
   }
 }
