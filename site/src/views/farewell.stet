@@ -46,11 +46,7 @@ view Appointment(summit: Summit) {
       <p class="summary">
         "You caught {summit.caught()} of {@total.with_noun("alteration", "alterations")}, "
         "for {points_text(summit.points())} points. "
-        if game.bests.at(summit.pace) is some(best) and best > summit.points() {
-          "Your best at this pace is {points_text(best)}."
-        } else {
-          "That's your best at this pace."
-        }
+        {standing(summit.points(), game.bests.at(summit.pace))}
       </p>
     </div>
     <div class="stack">
@@ -58,6 +54,16 @@ view Appointment(summit: Summit) {
       <button on.click={game.walk_out()}>"Change the pace"</button>
     </div>
   </div>
+}
+
+fn standing(points: Int, best_at_pace: Int?) -> Text {
+  if best_at_pace is some(best) and best > points {
+    "Your best at this pace is {points_text(best)}."
+  } else if points > 0 {
+    "That's your best at this pace."
+  } else {
+    "The only way is up."
+  }
 }
 
 pub data Minute { draft: Int, caught: Int, missed: Int, false_alarms: Int, points: Int }

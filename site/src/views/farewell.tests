@@ -72,3 +72,35 @@ test "a false alarm is in the minutes, and costs the player the top posting" {
   expect rows.has("0 0 1 −40")
   expect tab.count(css(".title")) == 1 and not tab.is_visible("Ambassador Extraordinary")
 }
+
+test "a summit of less than nothing is still recorded, but the only way is up" {
+  tab = open_summit()
+  earlier_best: Int? = each(none, -9000, -10)
+  if earlier_best is some(best) {
+    tab.store(:local, "bests", `{"points":{"brisk":` + "{best}}}")
+  }
+
+  var total = 0
+  for _ in 0..6 {
+    total -= 50 * differences(tab).size + 40
+    player.raise_false_alarm(tab)
+    submit(tab)
+    tab.click("Carry on")
+  }
+
+  remark = if earlier_best == -10 {
+    "Your best at this pace is −10."
+  } else {
+    "The only way is up."
+  }
+
+  expect tab.texts(css(".summary"))[0].ends_with("for {points_text(total)} points. {remark}")
+  tab.click("Change the pace")
+  expect tab.texts(css(".best")) == ["Best: {points_text(max(total, earlier_best else total))}"]
+}
+
+test "a best is only praised if it's more than zero" {
+  expect standing(1, 1) == "That's your best at this pace."
+  expect standing(0, 0) == "The only way is up."
+  expect standing(0, 1) == "Your best at this pace is 1."
+}
