@@ -80,17 +80,17 @@ fn minute(draft: Int, verdict: Verdict) -> Minute {
   }
 }
 
-fn figure_column(field: Str, label: Str, width: data_table.Width = 60) -> data_table.Column {
-  data_table.column(field, label, sortable: false, width: width, numeric: true)
+fn figure_column(field: Str, label: Str) -> data_table.Column {
+  data_table.column(field, label, sortable: false, numeric: true)
 }
 
 view Minutes(verdicts: List<Verdict>) {
   live rows = List.filled_by(verdicts.size, i => minute(i + 1, verdicts[i]))
   live columns = [
-    figure_column("draft", "Draft", width: 48),
+    figure_column("draft", "Draft"),
     figure_column("caught", "Caught"),
     figure_column("missed", "Missed"),
-    figure_column("false_alarms", "False alarms", width: 92),
+    figure_column("false_alarms", "False alarms"),
     figure_column("points", "Points"),
   ]
   live table = data_table.table(@rows, row => "{row.draft}", @columns)

@@ -104,3 +104,21 @@ test "a best is only praised if it's more than zero" {
   expect standing(0, 0) == "The only way is up."
   expect standing(0, 1) == "Your best at this pace is 1."
 }
+
+test "the columns of the minutes are spread over the table" {
+  set_time_limit(2m)
+
+  tab = open_summit()
+  for _ in 0..6 {
+    submit(tab)
+    tab.click("Carry on")
+  }
+
+  for width in [1920, 1280, 1000, 700] {
+    tab.resize(width, 800)
+    even_share = tab.bounding_box(css("table")).width / 5.0
+    for column in tab.bounding_boxes(css("thead th")) {
+      expect 0.7 * even_share < column.width < 1.6 * even_share
+    }
+  }
+}
