@@ -8,6 +8,8 @@ import ./views/reading { Reading }
 import ./views/reviewing { Reviewing }
 import ./views/welcome { Welcome }
 
+with game.Ticks = game.SteadyTicks {}
+
 type Shortcut = pause | hand_in
 
 const commands = [

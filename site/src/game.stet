@@ -99,11 +99,23 @@ fn keep_time() {
   if @summit?.stage is some(:reading(desk)) and desk.is_out_of_time() { hand_in() }
 }
 
+// The time from one tick to the next. It's a port so that a test can make the ticks late, as a busy
+// machine does.
+pub port Ticks {
+  gap_ms() -> Int
+}
+
+pub data SteadyTicks {}
+
+pub SteadyTicks is Ticks {
+  fn gap_ms(self) -> Int { 100 }
+}
+
 task run_clock {
   run while @is_reading and not @is_in_recess
 
   loop {
-    await sleep(100ms)
+    await sleep(Duration.from_ms(Ticks.gap_ms()))
     keep_time()
   }
 }

@@ -1,4 +1,4 @@
-import test_tabs { BrowserTab, css, role, wait }
+import test_tabs { BrowserTab, css, open_tab, role, wait }
 import ./player { differences, submit, mark, open_summit }
 
 with test_tabs
@@ -149,4 +149,26 @@ test "what a player does counts just if time isn't up, even between two ticks" {
   // The pause puts the ticks out of step with the deadline.
   opening: List<Step> = [:read(250 - spare_ms), :pause(0)]
   expect_true_clock(opening + List.filled(allowed_ms / 250 - 1, Step.read(250)) + [last])
+}
+
+type LateTicks { ms: Int }
+
+LateTicks is Ticks {
+  fn gap_ms(self) -> Int { @ms }
+}
+
+test "a late tick charges for all the time since the last" with Ticks = LateTicks { ms: 5000 } {
+  tab = open_tab("/")
+  tab.click("Crisis")
+  tab.click("Open the summit")
+  wait(4999ms)
+  expect clock(tab) == ["0:36"]
+  wait(1ms)
+  expect clock(tab) == ["0:31"]
+}
+
+test "the clock is true even if no tick ever comes" with Ticks = LateTicks { ms: 1_000_000 } {
+  last = each(Step.read(0), Step.pause(0), Step.look_away(0), Step.toggle_mark)
+  seconds = each(5, 69, 70)
+  expect_true_clock(List.filled(4 * seconds, Step.read(250)) + [last])
 }
