@@ -78,6 +78,18 @@ pub fn resume() {
   start_clock()
 }
 
+pub action ask_to_abandon() {
+  skip if running
+
+  is_sure = await dialog.confirm(
+    "Abandon the summit?",
+    detail: "Its points will be lost. Your dossier keeps the drafts that you've handed in.",
+    accept: "Abandon it",
+    is_destructive: true,
+  )
+  if is_sure { walk_out() }
+}
+
 pub fn walk_out() {
   @summit = none
   @is_in_recess = false

@@ -68,9 +68,32 @@ test "a summit that's abandoned leaves nothing running in the next" {
   wait(30s)
   tab.click("Pause")
   tab.click("Abandon the summit")
+  tab.click("Abandon it")
   tab.click("Open the summit")
   wait(1.5s)
   expect clock(tab) == ["1:09"]
+}
+
+test "declining to abandon the summit returns to the recess, and never uncovers the copies" {
+  tab = open_summit()
+  wait(2.55s)
+  tab.click("Pause")
+  uses_escape = each(false, true)
+  always(
+    () => not tab.is_visible(css(".sheet")),
+    () => {
+      tab.click("Abandon the summit")
+      expect tab.has_text(css("dialog"), "Its points will be lost.")
+      wait(1m)
+      if uses_escape { tab.press("escape") } else { tab.double_click("Cancel") }
+      wait(1m)
+    },
+  )
+  expect tab.is_visible(role(:dialog, "Recess")) and not tab.is_visible("Abandon it")
+  expect dial_ms(tab) == 67_450
+
+  tab.click("Resume")
+  expect tab.is_visible(css(".sheet"))
 }
 
 test "glimpses between recesses are charged for, however short each one is" {

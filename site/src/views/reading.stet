@@ -55,7 +55,7 @@ view Recess() {
       <p>"The clock has stopped, and both copies have been locked away from the goats."</p>
       <div class="row">
         <button class="seal" autofocus on.click={game.resume()}>"Resume"</button>
-        <button class="ghost end" on.click={game.walk_out()}>"Abandon the summit"</button>
+        <button class="ghost end" on.click={game.ask_to_abandon()}>"Abandon the summit"</button>
       </div>
     </div>
   </dialog.Dialog>
