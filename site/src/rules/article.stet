@@ -1,5 +1,6 @@
 // One article of a treaty: the words that were agreed, and the alterations that the typists made.
 // Both copies are worked out from those two lists, so they can't differ in any other way.
+import json { Json }
 import ./slips { Slip }
 
 pub table Side | delegation: Str {
@@ -21,6 +22,8 @@ pub type Article { pub readonly agreed: List<Text>, pub readonly alterations: Li
   claim every i, a in @alterations {
     every j, b in @alterations { i == j or are_apart(a, b) }
   }
+
+pub Article is Json
 
 // An altered word has a word on each side, from which a deletion can be marked. Neither is the
 // same as it, or nobody could tell which of the two had been doubled or dropped.

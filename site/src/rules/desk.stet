@@ -1,4 +1,5 @@
 // A draft while it's being read: the marks on it, and the time that's left.
+import json { Json }
 import ./draft { Draft }
 import ./marking { Mark }
 
@@ -11,6 +12,8 @@ pub type Desk {
 }
   claim @marks.size == @draft.passages.size
   claim 0 <= @left_ms <= @allowed_ms and @allowed_ms > 0
+
+pub Desk is Json
 
 pub fn Desk.new(take draft: Draft, allowed_ms: Int) -> Desk {
   require allowed_ms > 0

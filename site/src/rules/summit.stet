@@ -43,6 +43,8 @@ pub type Summit {
   }
   claim every round, it in @verdicts { follows_plan(it.draft, round, @alteration_counts) }
 
+pub Summit is Json
+
 // The first draft has something to find, and some later one has nothing.
 spec fn is_fair_plan(counts: [Size]) -> Bool {
   counts.size == draft_count

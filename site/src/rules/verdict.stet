@@ -1,4 +1,5 @@
 // What came of a draft once it was handed in, and the points that it earned.
+import json { Json }
 import ./article { Alteration }
 import ./desk { Desk }
 import ./dossier { Sighting }
@@ -29,6 +30,8 @@ pub type Verdict {
   claim @score.false_alarms == @reviews.sum(it => it.false_alarms.size)
   // The score counts every alteration once.
   claim @score.caught + @score.missed == @draft.alteration_count()
+
+pub Verdict is Json
 
 pub data Score {
   ending: Ending,

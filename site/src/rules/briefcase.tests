@@ -1,0 +1,78 @@
+import ./dossier { Dossier }
+import ./marking { Mark }
+import ./summit { Pace }
+import ./typeset { Paper }
+
+fn reloaded(summit: Summit, is_clock_running: Bool = false) -> Summit? {
+  unpack(try pack(summit, is_clock_running: is_clock_running))
+}
+
+fn expect_alike(a: Summit, b: Summit) {
+  expect a.title == b.title and a.pace == b.pace and a.stage == b.stage and a.verdicts == b.verdicts
+}
+
+test "a summit that's reloaded at every stage goes just like one that never is" (
+  seed: u32,
+  pace: Pace,
+  rounds: [(Paper, Side, u8, u16); 6],
+) {
+  var dossier = Dossier {}
+  var steady = Summit(seed, pace, :wide, dossier)
+  var restless = copy steady
+  for (paper, side, place, ms) in rounds {
+    mark = Mark { side, place: place % 16 }
+    steady.toggle(1, mark)
+    steady.spend(ms)
+    restless.toggle(1, mark)
+    restless.spend(ms)
+    restless = reloaded(restless) else panic("a draft comes back")
+    expect_alike(restless, steady)
+
+    dossier.record(steady.hand_in())
+    _ = restless.hand_in()
+    restless = reloaded(restless) else panic("a review comes back")
+    expect_alike(restless, steady)
+
+    steady.advance(paper, dossier)
+    restless.advance(paper, dossier)
+  }
+
+  expect pack(restless) is none
+}
+
+test "a running clock comes back a quarter of a second short, or at zero" {
+  (left_ms, restored_ms) = each((36_000, 35_750), (251, 1), (1, 0))
+  var summit = Summit(1, :crisis, :wide, Dossier {})
+  summit.spend(36_000 - left_ms)
+  expect reloaded(summit, is_clock_running: true)?.stage is some(:reading(desk))
+    and desk.left_ms == restored_ms
+}
+
+fn packed_second_draft() -> Text {
+  var summit = Summit(1, :brisk, :wide, Dossier {})
+  _ = summit.hand_in()
+  summit.advance(:wide, Dossier {})
+  summit.spend(5000)
+  pack(summit) else panic("it isn't over")
+}
+
+test "nonsense isn't a summit" {
+  expect unpack(each("", "goats", "null", "[]", `{}`, `{"summit":{},"seal":0}`)) is none
+  expect unpack(packed_second_draft().first_bytes(4000)) is none
+}
+
+test "a summit that has been changed is refused, even if it could be played" {
+  (found, changed) = each(
+    (`"left_ms":65000`, `"left_ms":66000`),
+    (`"left_ms":65000`, `"left_ms":-1`),
+    (`"percent_left":100`, `"percent_left":99`),
+    (`"caught":0`, `"caught":1`),
+    (`"brisk"`, `"leisurely"`),
+    (`"wide"`, `"narrow"`),
+    (`"the",`, `"thee",`),
+    (`"deck":[`, `"deck":[],"rest":[`),
+  )
+  text = packed_second_draft()
+  expect text.contains(found) and unpack(text) is not none
+  expect unpack(text.replace(found, changed)) is none
+}
