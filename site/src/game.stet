@@ -1,6 +1,7 @@
 // The page's state: the summit in progress, and what's saved between visits.
 import storage
 import widgets/dialog
+import ./rules/briefcase
 import ./rules/career { Bests }
 import ./rules/dossier { Dossier }
 import ./rules/marking { Mark }
@@ -10,8 +11,11 @@ import ./rules/typeset { Paper }
 // In a window of fewer pixels than this, long lines would need type too small to read a comma in.
 const least_width_for_wide_paper = 1000
 
-pub var summit: Summit? = none
-pub var is_in_recess = false
+// The summit isn't in a slot, since a save that fails has to take the one before it away too.
+const summit_key = "summit"
+
+pub var summit: Summit? = summit_in(Storage.get(:local, summit_key))
+pub var is_in_recess = @summit?.stage is some(:reading(_))
 
 // The time since this has yet to come off the clock, if it's running.
 var charged_until = Clock.monotonic()
@@ -24,6 +28,7 @@ pub live dossier = @saved_dossier.value
 pub live bests = @saved_bests.value
 pub live pace = @saved_pace.value
 pub live is_reading = @summit is some(summit) and summit.stage is :reading(_)
+live is_clock_running = @is_reading and not @is_in_recess
 
 // A draft keeps the paper that it was dealt on, so its lines don't move if the window is resized.
 fn paper_for_window() -> Paper {
@@ -35,18 +40,25 @@ pub fn choose_pace(chosen: Pace) { @saved_pace.set(chosen) }
 pub fn begin() {
   @summit = Summit(Random.below(1 << 53), @pace, paper_for_window(), @dossier)
   start_clock()
+  save()
 }
 
 pub fn toggle(passage: Size, mark: Mark) {
   keep_time()
   if edit @summit is some(summit) { summit.toggle(passage, mark) }
+  save()
 }
 
 pub fn hand_in() {
   charge_for_time()
   sightings = if edit @summit is some(summit) { summit.hand_in() } else { return }
+
+  // The unjudged draft goes first, so that it's never saved beside its own sightings. That also
+  // gives the dossier and the bests first claim on any room that's left.
+  store(none)
   @saved_dossier.change(it => it.record(sightings))
   if @summit is some(summit) and summit.is_complete() { record_best(summit.pace, summit.points()) }
+  save()
 }
 
 fn record_best(pace: Pace, points: Int) { @saved_bests.change(it => it.record(pace, points)) }
@@ -54,6 +66,7 @@ fn record_best(pace: Pace, points: Int) { @saved_bests.change(it => it.record(pa
 pub fn advance() {
   if edit @summit is some(summit) { summit.advance(paper_for_window(), @dossier) }
   start_clock()
+  save()
 }
 
 pub action ask_to_forget() {
@@ -69,13 +82,16 @@ pub action ask_to_forget() {
 }
 
 pub fn call_recess() {
+  if not @is_clock_running { return }
   keep_time()
   @is_in_recess = @is_reading
+  save()
 }
 
 pub fn resume() {
   @is_in_recess = false
   start_clock()
+  save()
 }
 
 pub action ask_to_abandon() {
@@ -93,6 +109,19 @@ pub action ask_to_abandon() {
 pub fn walk_out() {
   @summit = none
   @is_in_recess = false
+  save()
+}
+
+fn summit_in(text: Text?) -> Summit? { briefcase.unpack(try text) }
+
+fn save() {
+  current = @summit else return store(none)
+  store(briefcase.pack(current, is_clock_running: @is_clock_running))
+}
+
+// A save that's out of date would give back time, or a draft that has been judged.
+fn store(text: Text?) {
+  if not Storage.set(:local, summit_key, text) { _ = Storage.set(:local, summit_key, none) }
 }
 
 fn start_clock() { @charged_until = Clock.monotonic() }
@@ -124,15 +153,17 @@ pub SteadyTicks is Ticks {
 }
 
 task run_clock {
-  run while @is_reading and not @is_in_recess
+  run while @is_clock_running
 
   loop {
     await sleep(Duration.from_ms(Ticks.gap_ms()))
     keep_time()
+    save()
   }
 }
 
-// Nobody should lose a draft by looking at another tab.
+// Nobody should lose a draft by looking at another tab. A page that's reloaded or closed is hidden
+// first, so this also saves the exact time that it had left.
 task recess_when_hidden {
   loop {
     await Window.wait_for(["visibilitychange"])

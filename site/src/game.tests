@@ -1,9 +1,7 @@
 import test_tabs { BrowserTab, css, open_tab, role, wait }
-import ./player { differences, submit, mark, open_summit }
+import ./player { clock, dial_ms, differences, submit, mark, open_summit }
 
 with test_tabs
-
-fn clock(tab: BrowserTab) -> List<Text> { tab.texts(css("[role=timer]")) }
 
 test "the clock counts down, and starts afresh for the next draft" {
   tab = open_summit()
@@ -90,7 +88,7 @@ test "declining to abandon the summit returns to the recess, and never uncovers 
     },
   )
   expect tab.is_visible(role(:dialog, "Recess")) and not tab.is_visible("Abandon it")
-  expect dial_ms(tab) == 67_450
+  expect dial_ms(tab, allowed_ms) == 67_450
 
   tab.click("Resume")
   expect tab.is_visible(css(".sheet"))
@@ -113,13 +111,6 @@ type Milliseconds = Int where 0 <= it <= 250
 type Step = read(Milliseconds) | pause(Milliseconds) | look_away(Milliseconds) | toggle_mark
 
 const allowed_ms = 70_000
-
-// The dial is the only place where the page shows parts of a second.
-fn dial_ms(tab: BrowserTab) -> Int? {
-  dashes = try tab.attribute(css(".sweep"), "stroke-dasharray")
-  percent = try dashes.cut(' ').0.to_float()
-  (percent * F64(allowed_ms) / 100.0).round().to_int()
-}
 
 // Takes the steps on a new draft, and checks the page against a stopwatch. They use keys, which do
 // nothing once the draft is in.
@@ -144,7 +135,7 @@ fn expect_true_clock(steps: [Step]) {
         wait(Duration.from_ms(ms))
         tab.show()
         expect tab.is_visible(role(:dialog, "Recess")) == (left_ms > 0)
-        if left_ms > 0 { expect dial_ms(tab) == left_ms }
+        if left_ms > 0 { expect dial_ms(tab, allowed_ms) == left_ms }
         tab.press("escape")
       }
       :toggle_mark => {

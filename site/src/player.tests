@@ -1,11 +1,41 @@
 // A player for the page tests. It knows nothing of the game's state, and finds the differences by
 // reading the two copies off the screen.
-import test_tabs { BrowserTab, css, open_tab }
+import json
+import test_tabs { BrowserTab, css, open_tab, role }
+import ./rules/dossier { Dossier }
 
 pub fn open_summit() -> BrowserTab {
   tab = open_tab("/")
   tab.click("Open the summit")
   tab
+}
+
+pub fn clock(tab: BrowserTab) -> List<Text> { tab.texts(css("[role=timer]")) }
+
+// The dial is the only place where the page shows parts of a second.
+pub fn dial_ms(tab: BrowserTab, allowed_ms: Int) -> Int? {
+  dashes = try tab.attribute(css(".sweep"), "stroke-dasharray")
+  percent = try dashes.cut(' ').0.to_float()
+  (percent * F64(allowed_ms) / 100.0).round().to_int()
+}
+
+pub fn points(tab: BrowserTab) -> Text { tab.texts(css(".points b"))[0] }
+
+pub fn is_in_recess(tab: BrowserTab) -> Bool {
+  tab.is_visible(role(:dialog, "Recess")) and not tab.is_visible(css(".sheet"))
+}
+
+// How many alterations the saved dossier holds.
+pub fn sighting_count(tab: BrowserTab) -> Int {
+  saved = tab.stored(:local, "dossier") else return 0
+  json.decode<Dossier>(saved).sightings.size
+}
+
+// Every line of both copies, which have to be in sight.
+pub fn copies(tab: BrowserTab) -> List<Text> {
+  lines = tab.texts(css(".sheet .line"))
+  expect not lines.is_empty()
+  lines
 }
 
 // `side` is "left" or "right", and articles count from zero.
@@ -87,8 +117,8 @@ pub fn skip_to(tab: BrowserTab, difference_count: Int) {
     if tab.is_visible("Next draft") {
       tab.click("Next draft")
     } else {
-      tab.reload()
-      tab.click("Open the summit")
+      tab.click("Close the summit")
+      tab.click("Open another summit")
     }
   }
 }

@@ -75,13 +75,19 @@ test "the dossier is only destroyed if the player confirms it" {
   expect tab.texts(css(".kind-odds")) == ["20%", "20%", "20%", "20%", "20%"]
 }
 
-test "two tabs that play at once both add to the dossier, which outlasts a reload" {
+test "two tabs that take turns both add to the dossier, which outlasts a reload" {
   careless = open_summit()
-  careful = open_summit()
   missed = differences(careless).size
+  submit(careless)
+  careful = open_tab("/")
+  careful.click("Next draft")
+  while differences(careful).is_empty() {
+    submit(careful)
+    careful.click("Next draft")
+  }
+
   caught = differences(careful).size
   mark_all(careful, "right")
-  submit(careless)
   submit(careful)
   careless.reload()
   expect saved_dossier(careless).tally(_ => true) == Tally { caught, missed }
@@ -109,6 +115,7 @@ test "both the first draft and the next follow the saved dossier" {
     }
 
     notes.extend(tab.texts(css(".notes .missed")))
+    tab.store(:local, "summit", none)
     tab.reload()
   }
 

@@ -52,7 +52,8 @@ view Story(incident: Incident, article: Article) {
   </article>
 }
 
-// The altered place in one copy, between its two neighbors. An ellipsis stands for any words beyond.
+// The altered place in one copy, between its two neighbors. An ellipsis stands for any words
+// beyond.
 view Excerpt(article: Article, alteration: Alteration, side: Side) {
   live reading = article.reading(side, alteration.place).join(" ")
   live before = alteration.place - 1

@@ -30,6 +30,7 @@ test "a best is kept for its own pace as soon as the last draft is in, and not b
   tab = open_tab("/")
   tab.click("Open the summit")
   submit(tab)
+  tab.store(:local, "summit", none)
   tab.reload()
   expect tab.count(css(".best")) == 0
 
@@ -41,6 +42,7 @@ test "a best is kept for its own pace as soon as the last draft is in, and not b
   }
 
   points = tab.texts(css(".points b"))[0]
+  tab.store(:local, "summit", none)
   tab.reload()
   expect tab.count(css(".best")) == 1
   expect tab.texts(css("label:has([aria-label=Crisis]) .best")) == ["Best: {points}"]
