@@ -39,7 +39,7 @@ view Page() {
     if game.summit is some(summit) {
       <Bar summit={summit}/>
       match summit.stage {
-        :reading(desk) => <Reading desk={desk}/>
+        :reading(desk) => <Reading key={summit.draft_number()} desk={desk}/>
         :reviewing => <Reviewing summit={summit}/>
         :over => <Farewell summit={summit}/>
       }

@@ -14,7 +14,10 @@ const least_width_for_wide_paper = 1000
 // The summit isn't in a slot, since a save that fails has to take the one before it away too.
 const summit_key = "summit"
 
-pub var summit: Summit? = summit_in(Storage.get(:local, summit_key))
+// What was saved when this tab last looked. If it has changed since, another tab has been used.
+var saved_text = Storage.get(:local, summit_key)
+
+pub var summit: Summit? = summit_in(@saved_text)
 pub var is_in_recess = @summit?.stage is some(:reading(_))
 
 // The time since this has yet to come off the clock, if it's running.
@@ -23,6 +26,7 @@ var charged_until = Clock.monotonic()
 live saved_dossier = storage.slot("dossier", Dossier {})
 live saved_bests = storage.slot("bests", Bests {})
 live saved_pace = storage.slot("pace", Pace.brisk)
+live other_tabs = storage.watch(summit_key, on.outside_change: _ = catch_up())
 
 pub live dossier = @saved_dossier.value
 pub live bests = @saved_bests.value
@@ -38,18 +42,22 @@ fn paper_for_window() -> Paper {
 pub fn choose_pace(chosen: Pace) { @saved_pace.set(chosen) }
 
 pub fn begin() {
-  @summit = Summit(Random.below(1 << 53), @pace, paper_for_window(), @dossier)
-  start_clock()
-  save()
+  act(() => {
+    @summit = Summit(Random.below(1 << 53), @pace, paper_for_window(), @dossier)
+    start_clock()
+  })
 }
 
 pub fn toggle(passage: Size, mark: Mark) {
-  keep_time()
-  if edit @summit is some(summit) { summit.toggle(passage, mark) }
-  save()
+  act(() => {
+    keep_time()
+    if edit @summit is some(summit) { summit.toggle(passage, mark) }
+  })
 }
 
-pub fn hand_in() {
+pub fn hand_in() { act(() => judge_draft()) }
+
+fn judge_draft() {
   charge_for_time()
   sightings = if edit @summit is some(summit) { summit.hand_in() } else { return }
 
@@ -58,15 +66,15 @@ pub fn hand_in() {
   store(none)
   @saved_dossier.change(it => it.record(sightings))
   if @summit is some(summit) and summit.is_complete() { record_best(summit.pace, summit.points()) }
-  save()
 }
 
 fn record_best(pace: Pace, points: Int) { @saved_bests.change(it => it.record(pace, points)) }
 
 pub fn advance() {
-  if edit @summit is some(summit) { summit.advance(paper_for_window(), @dossier) }
-  start_clock()
-  save()
+  act(() => {
+    if edit @summit is some(summit) { summit.advance(paper_for_window(), @dossier) }
+    start_clock()
+  })
 }
 
 pub action ask_to_forget() {
@@ -83,18 +91,23 @@ pub action ask_to_forget() {
 
 pub fn call_recess() {
   if not @is_clock_running { return }
-  keep_time()
-  @is_in_recess = @is_reading
-  save()
+  act(() => {
+    keep_time()
+    @is_in_recess = @is_reading
+  })
 }
 
 pub fn resume() {
-  @is_in_recess = false
-  start_clock()
-  save()
+  act(() => {
+    @is_in_recess = false
+    start_clock()
+  })
 }
 
-pub action ask_to_abandon() {
+// Asking counts as using this tab, so no other tab's clock runs while the question is open.
+pub fn ask_to_abandon() { act(() => abandon_if_sure()) }
+
+action abandon_if_sure() {
   skip if running
 
   is_sure = await dialog.confirm(
@@ -107,9 +120,34 @@ pub action ask_to_abandon() {
 }
 
 pub fn walk_out() {
-  @summit = none
-  @is_in_recess = false
+  act(() => {
+    @summit = none
+    @is_in_recess = false
+  })
+}
+
+// Every change to the summit goes through here. If another tab has moved it on, the change was
+// meant for a screen that's out of date, and isn't made.
+fn act(change: fn()) {
+  if catch_up() { return }
+  change()
   save()
+}
+
+// Takes on whatever another tab has saved, and returns false if there's nothing new.
+fn catch_up() -> Bool {
+  text = Storage.get(:local, summit_key)
+  if text == @saved_text { return false }
+  @summit = summit_in(text)
+  @saved_text = text
+  @is_in_recess = @is_reading
+  abandon_if_sure.stop()
+  true
+}
+
+// Opening the page counts as using this tab, so a draft that's in sight in another goes into recess.
+task stop_other_clocks {
+  if @is_in_recess { act(() => {}) }
 }
 
 fn summit_in(text: Text?) -> Summit? { briefcase.unpack(try text) }
@@ -121,7 +159,12 @@ fn save() {
 
 // A save that's out of date would give back time, or a draft that has been judged.
 fn store(text: Text?) {
-  if not Storage.set(:local, summit_key, text) { _ = Storage.set(:local, summit_key, none) }
+  if text == @saved_text { return }
+  if Storage.set(:local, summit_key, text) {
+    @saved_text = text
+  } else if Storage.set(:local, summit_key, none) {
+    @saved_text = none
+  }
 }
 
 fn start_clock() { @charged_until = Clock.monotonic() }
@@ -137,7 +180,7 @@ fn charge_for_time() {
 // The player acts between ticks, so the clock is brought up to date before each thing that they do.
 fn keep_time() {
   charge_for_time()
-  if @summit?.stage is some(:reading(desk)) and desk.is_out_of_time() { hand_in() }
+  if @summit?.stage is some(:reading(desk)) and desk.is_out_of_time() { judge_draft() }
 }
 
 // The time from one tick to the next. It's a port so that a test can make the ticks late, as a busy
@@ -157,8 +200,7 @@ task run_clock {
 
   loop {
     await sleep(Duration.from_ms(Ticks.gap_ms()))
-    keep_time()
-    save()
+    act(() => keep_time())
   }
 }
 

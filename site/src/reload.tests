@@ -153,9 +153,8 @@ test "a saved summit that's nonsense is dropped, and harms nothing else" {
   tab.store(:local, "pace", `"crisis"`)
   tab.visit("/")
   tab.click("Open the summit")
-  tab.click("Pause")
 
-  tab.store(:local, "summit", "nonsense")
+  tab.store(:local, "summit", "nonsense", is_heard: each(true, false))
   tab.reload()
   expect tab.texts(css(".best")) == ["Best: 900"] and tab.is_checked("Crisis")
   expect tab.stored(:local, "dossier") == old_dossier and tab.stored(:local, "bests") == old_bests

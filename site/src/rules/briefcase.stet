@@ -5,7 +5,8 @@ import ./article { Side }
 import ./draft { Draft }
 import ./summit { Summit }
 
-data Briefcase { summit: Summit, seal: u32 }
+// `is_clock_running` is never read. It makes the text change when a tab stops another's clock.
+data Briefcase { summit: Summit, is_clock_running: Bool, seal: u32 }
 Briefcase is Json { is_saved = true }
 
 // A page may die with no chance to save, so a running clock is packed with this much already spent.
@@ -17,7 +18,7 @@ pub fn pack(take summit: Summit, is_clock_running: Bool = false) -> Text? {
   if summit.stage is :over { return none }
   if is_clock_running { summit.spend(deposit_ms) }
   seal = seal_for(summit)
-  json.encode(Briefcase { summit, seal })
+  json.encode(Briefcase { summit, is_clock_running, seal })
 }
 
 // Reading checks the claims of each type in a summit, and the seal catches other damage.
