@@ -152,9 +152,17 @@ task stop_other_clocks {
 
 fn summit_in(text: Text?) -> Summit? { briefcase.unpack(try text) }
 
+fn packed_summit() -> Text? { briefcase.pack(try @summit, is_clock_running: @is_clock_running) }
+
 fn save() {
-  current = @summit else return store(none)
-  store(briefcase.pack(current, is_clock_running: @is_clock_running))
+  text = packed_summit()
+  store(text)
+  if @saved_text != text { return }
+
+  // Whatever the browser refused earlier is tried again, or a reload would bring back a draft's
+  // points without its sightings.
+  if @saved_dossier.has_failed { @saved_dossier.change(_ => {}) }
+  if @saved_bests.has_failed { @saved_bests.change(_ => {}) }
 }
 
 // A save that's out of date would give back time, or a draft that has been judged.

@@ -179,3 +179,20 @@ test "once the browser stops saving, a reload can't bring back a draft that was 
   tab.reload()
   expect tab.is_visible(if has_room_again { "Draft 2 of 6" } else { "Open the summit" })
 }
+
+test "once the browser saves again, the dossier and the best catch up with the summit" {
+  tab = open_summit()
+  tab.set_storage_full(true)
+  var count = 0
+  for _ in 0..each(1, 6) {
+    if tab.is_visible("Next draft") { tab.click("Next draft") }
+    count += differences(tab).size
+    submit(tab)
+  }
+
+  is_complete = tab.is_visible("Close the summit")
+  tab.set_storage_full(false)
+  tab.click("Carry on")
+  tab.reload()
+  expect sighting_count(tab) == count and tab.count(css(".best")) == Int(is_complete)
+}
