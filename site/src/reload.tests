@@ -142,6 +142,47 @@ test "a summit can be closed from a reloaded last review, and then doesn't come 
   expect tab.is_visible("Open the summit") and tab.texts(css(".best")) == ["Best: {total}"]
 }
 
+test "a summit that's reloaded after every step counts each alteration once" {
+  set_time_limit(2m)
+
+  tab = open_tab("/")
+  tab.click("Leisurely")
+  tab.click("Open the summit")
+
+  // The summit has its own pace, whatever is chosen for the next one.
+  tab.store(:local, "pace", `"crisis"`)
+  var total = 0, seen = 0, headlines = List<Text>()
+  for articles in [2, 2, 3, 3, 4, 4] {
+    tab.reload()
+    expect clock(tab) == [figures.clock_text(75 * articles)] and points(tab) == points_text(total)
+    tab.click("Resume")
+
+    // It catches the first alteration alone, and takes a hundredth of the time.
+    (lines, found) = (copies(tab), differences(tab))
+    if found.first() is some(first) { player.mark(tab, "left", first) }
+    wait(750ms * articles)
+    tab.reload()
+    tab.click("Resume")
+    expect copies(tab) == lines
+
+    submit(tab)
+    tab.reload()
+    total += match found.size {
+      0 => 150 + 99
+      1 => 100 + 99
+      else => 100 - 50 * (found.size - 1)
+    }
+
+    seen += found.size
+    expect points(tab) == points_text(total) and sighting_count(tab) == seen
+    expect tab.count(css(".incident")) == max(found.size - 1, 0)
+    headlines.extend(tab.texts(css(".incident h3")))
+    tab.click("Carry on")
+  }
+
+  expect not headlines.is_empty() and tab.texts(css(".headlines li")) == headlines
+}
+
 // The game saved these before it saved summits.
 const old_dossier = `{"sightings":[{"kind":"comma","zone":"end","was_missed":true}]}`
 const old_bests = `{"points":{"brisk":900}}`
