@@ -145,14 +145,19 @@ fn catch_up() -> Bool {
   true
 }
 
-// Opening the page counts as using this tab, so a draft that's in sight in another goes into recess.
+// Opening the page counts as using this tab, so a draft that's in sight in another goes into
+// recess.
 task stop_other_clocks {
-  if @is_in_recess { act(() => {}) }
+  if @is_in_recess {
+    act(() => {})
+  }
 }
 
 fn summit_in(text: Text?) -> Summit? { briefcase.unpack(try text) }
 
-fn packed_summit() -> Text? { briefcase.pack(try @summit, is_clock_running: @is_clock_running) }
+fn packed_summit() -> Text? {
+  briefcase.pack(try @summit, is_clock_running: @is_clock_running)
+}
 
 fn save() {
   text = packed_summit()
@@ -161,8 +166,13 @@ fn save() {
 
   // Whatever the browser refused earlier is tried again, or a reload would bring back a draft's
   // points without its sightings.
-  if @saved_dossier.has_failed { @saved_dossier.change(_ => {}) }
-  if @saved_bests.has_failed { @saved_bests.change(_ => {}) }
+  if @saved_dossier.has_failed {
+    @saved_dossier.change(_ => {})
+  }
+
+  if @saved_bests.has_failed {
+    @saved_bests.change(_ => {})
+  }
 }
 
 // A save that's out of date would give back time, or a draft that has been judged.

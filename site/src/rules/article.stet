@@ -19,6 +19,7 @@ pub const spacing = 3
 
 pub type Article { pub readonly agreed: List<Text>, pub readonly alterations: List<Alteration> }
   claim every alteration in @alterations { suits(alteration, @agreed) }
+  // allow(slow-guard): An article has four alterations at most, and only the game saves one.
   claim every i, a in @alterations {
     every j, b in @alterations { i == j or are_apart(a, b) }
   }

@@ -13,12 +13,23 @@ Briefcase is Json { is_saved = true }
 // It's longer than a tick, and the player gets it back as soon as the clock stops.
 const deposit_ms = 250
 
-// This is none once the summit is over, since there's nothing to come back to.
-pub fn pack(take summit: Summit, is_clock_running: Bool = false) -> Text? {
+// What a reload should bring back. It's none once the summit is over.
+fn to_keep(summit: Summit, is_clock_running: Bool) -> Summit? {
+  claim (result is none) == (summit.stage is :over)
+  claim if result is some(kept) {
+    kept.is_later_than(summit, if is_clock_running { 250 } else { 0 })
+  }
+
   if summit.stage is :over { return none }
-  if is_clock_running { summit.spend(deposit_ms) }
-  seal = seal_for(summit)
-  json.encode(Briefcase { summit, is_clock_running, seal })
+  var kept = summit
+  if is_clock_running { kept.spend(deposit_ms) }
+  kept
+}
+
+pub fn pack(summit: Summit, is_clock_running: Bool = false) -> Text? {
+  kept = try to_keep(summit, is_clock_running)
+  seal = seal_for(kept)
+  json.encode(Briefcase { summit: kept, is_clock_running, seal })
 }
 
 // Reading checks the claims of each type in a summit, and the seal catches other damage.
@@ -50,4 +61,23 @@ fn line_lengths(draft: Draft) -> Text {
   }
 
   text
+}
+
+// Whatever the text is, a draft that comes back from it differs by just its recorded alterations.
+pub proof fn what_comes_back_is_sound(text: Str) {
+  claim if unpack(text)?.stage is some(:reading(desk)) {
+    every it in desk.draft.passages {
+      every place in 0..it.article.agreed.size {
+        (it.article.reading(:left, place) != it.article.reading(:right, place))
+          == it.article.alterations.any(alteration => alteration.place == place)
+      }
+    }
+  }
+
+  // Each earlier draft's score counts each of its alterations once.
+  claim if unpack(text) is some(back) {
+    every it in back.verdicts {
+      it.score.caught + it.score.missed == it.draft.alteration_count()
+    }
+  }
 }

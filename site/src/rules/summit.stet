@@ -131,6 +131,25 @@ pub fn Summit.toggle(edit self, passage: Size, mark: Mark) {
   if edit @stage is :reading(desk) { desk.toggle(passage, mark) }
 }
 
+// Whether this is the earlier summit with `ms` less on its clock, and nothing else changed.
+pub spec fn Summit.is_later_than(self, earlier: Summit, ms: Int) -> Bool {
+  @title == earlier.title
+    and @pace == earlier.pace
+    and @verdicts == earlier.verdicts
+    and @alteration_counts == earlier.alteration_counts
+    and @deck == earlier.deck
+    and identical(@rng, earlier.rng)
+    and if earlier.stage is :reading(before) {
+      @stage is :reading(desk)
+        and desk.draft == before.draft
+        and desk.marks == before.marks
+        and desk.allowed_ms == before.allowed_ms
+        and desk.left_ms == max(before.left_ms - ms, 0)
+    } else {
+      @stage == earlier.stage
+    }
+}
+
 pub fn Summit.spend(edit self, ms: Int) {
   if edit @stage is :reading(desk) { desk.spend(ms) }
 }
