@@ -1,4 +1,5 @@
 // The page's state: the summit in progress, and what's saved between visits.
+import page
 import storage
 import widgets/dialog
 import ./rules/briefcase
@@ -13,6 +14,8 @@ const least_width_for_wide_paper = 1000
 
 // The summit isn't in a slot, since a save that fails has to take the one before it away too.
 const summit_key = "summit"
+
+var tab_id = page.uuid()
 
 // What was saved when this tab last looked. If it has changed since, another tab has been used.
 var saved_text = Storage.get(:local, summit_key)
@@ -156,7 +159,7 @@ task stop_other_clocks {
 fn summit_in(text: Text?) -> Summit? { briefcase.unpack(try text) }
 
 fn packed_summit() -> Text? {
-  briefcase.pack(try @summit, is_clock_running: @is_clock_running)
+  briefcase.pack(try @summit, @tab_id, is_clock_running: @is_clock_running)
 }
 
 fn save() {

@@ -1,5 +1,5 @@
 // There's one summit, and only the tab that was used last can have its copies in sight.
-import test_tabs { BrowserTab, css, open_blank_tab, open_tab, wait }
+import test_tabs { css, open_blank_tab, open_tab, wait }
 import ./player {
   copies, dial_ms, differences, is_in_recess, open_summit, points, sighting_count, submit, word_at,
 }
@@ -38,6 +38,8 @@ test "a draft that's open in two tabs can be handed in from one, and counts once
 }
 
 test "time runs out once, however many tabs are open" {
+  set_time_limit(2m)
+
   first = open_summit()
   count = differences(first).size
   tabs = [first, open_tab("/"), open_tab("/")]
@@ -118,4 +120,18 @@ test "a draft isn't judged twice when the browser has stopped saving" {
   first.click("Resume")
   submit(first)
   expect first.is_visible("Signed in error") and second.is_visible("Open the summit")
+}
+
+test "of two tabs that resume at the same instant, the one whose save lands first gives way" {
+  tab = open_summit()
+  tab.click("Pause")
+
+  // Neither sees the other's save before it makes its own, so the rival has storage to itself.
+  rival = open_blank_tab(browser: "elsewhere")
+  rival.store(:local, "summit", tab.stored(:local, "summit"))
+  rival.visit("/")
+  tab.click("Resume")
+  rival.click("Resume")
+  tab.store(:local, "summit", rival.stored(:local, "summit"))
+  expect is_in_recess(tab)
 }

@@ -5,8 +5,8 @@ import ./article { Side }
 import ./draft { Draft }
 import ./summit { Summit }
 
-// `is_clock_running` is never read. It makes the text change when a tab stops another's clock.
-data Briefcase { summit: Summit, is_clock_running: Bool, seal: u32 }
+// `tab` is never read. It keeps a tab from taking another's text for its own.
+data Briefcase { summit: Summit, tab: Text, seal: u32 }
 Briefcase is Json { is_saved = true }
 
 // A page may die with no chance to save, so a running clock is packed with this much already spent.
@@ -26,10 +26,10 @@ fn to_keep(summit: Summit, is_clock_running: Bool) -> Summit? {
   kept
 }
 
-pub fn pack(summit: Summit, is_clock_running: Bool = false) -> Text? {
+pub fn pack(summit: Summit, tab: Str, is_clock_running: Bool = false) -> Text? {
   kept = try to_keep(summit, is_clock_running)
   seal = seal_for(kept)
-  json.encode(Briefcase { summit: kept, is_clock_running, seal })
+  json.encode(Briefcase { summit: kept, tab, seal })
 }
 
 // Reading checks the claims of each type in a summit, and the seal catches other damage.

@@ -4,7 +4,7 @@ import ./summit { Pace }
 import ./typeset { Paper }
 
 fn reloaded(summit: Summit, is_clock_running: Bool = false) -> Summit? {
-  unpack(try pack(summit, is_clock_running: is_clock_running))
+  unpack(try pack(summit, "a tab", is_clock_running: is_clock_running))
 }
 
 fn expect_alike(a: Summit, b: Summit) {
@@ -37,7 +37,7 @@ test "a summit that's reloaded at every stage goes just like one that never is" 
     restless.advance(paper, dossier)
   }
 
-  expect pack(restless) is none
+  expect pack(restless, "a tab") is none
 }
 
 test "a running clock comes back a quarter of a second short, or at zero" {
@@ -53,7 +53,7 @@ fn packed_second_draft() -> Text {
   _ = summit.hand_in()
   summit.advance(:wide, Dossier {})
   summit.spend(5000)
-  pack(summit) else panic("it isn't over")
+  pack(summit, "a tab") else panic("it isn't over")
 }
 
 test "nonsense isn't a summit" {
