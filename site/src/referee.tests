@@ -38,13 +38,20 @@ fn pair_at(left: [Text], right: [Text], i: Int, j: Int) -> Pair {
     return Pair { left: [i], right: [j] }
   }
 
-  if left[i + 1] == right[j + 1] {
+  if left.get(i + 1) is some(next) and right.get(j + 1) == next {
     return Pair { left: [i], right: [j], kind: misprint_kind(left[i], right[j]) }
   }
 
-  if left[i + 1] == right[j] { return Pair { left: [i], right: [], kind: :dropped_word } }
+  if left.get(i + 1) == right[j] { return Pair { left: [i], right: [], kind: :dropped_word } }
   expect left[i] == right[j + 1]
   Pair { left: [], right: [j], kind: :dropped_word }
+}
+
+test "the referee lines up copies in which the last word but one was dropped" {
+  whole: List<Text> = ["Charter", "of", "1601."]
+  short: List<Text> = ["Charter", "1601."]
+  expect line_up(whole, short)[1] == Pair { left: [1], right: [], kind: :dropped_word }
+  expect line_up(short, whole)[1] == Pair { left: [], right: [1], kind: :dropped_word }
 }
 
 fn misprint_kind(a: Str, b: Str) -> Kind {
