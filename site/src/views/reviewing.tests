@@ -84,6 +84,8 @@ test "catching everything and more is overzealous, and earns nothing for speed" 
 }
 
 test "a clean pair isn't signed for a player who runs out of time" {
+  set_time_limit(2m)
+
   tab = open_summit()
   skip_to(tab, 0)
   wait(3m)
@@ -98,6 +100,8 @@ fn click_in(tab: BrowserTab, box: BoundingBox) {
 }
 
 test "a click that was meant for a word as time ran out doesn't skip the news" {
+  set_time_limit(2m)
+
   tab = open_summit()
   aimed_at = tab.bounding_box(word_at(tab, "left", 1, 1))
   wait(70.3s)
