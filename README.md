@@ -58,7 +58,7 @@ It's written in Stet, whose pages are experimental, and has only been tried in C
 | A deletion can be marked from either side | Each copy's lines have a word on each side of every alteration. Both catch a dropped letter, a dropped word or a doubled word. A comma is caught from the word before or after it, and swapped digits from the number alone. | The same, by clicking on the page. |
 | Judging is fair | An alteration is caught just if there's a mark on one of those words or on itself, and is otherwise missed. One mark catches one at most. Every other marked word is one false alarm, and the copies agree on it. Making or rubbing out a mark changes no other. | That the page passes the marks and the time to the desk. |
 | The score is right | It counts every alteration once, and a draft's points are exactly as given below. Signing pays just if the copies read alike. | The summit's totals and the posting. That the clock runs for just the time that the copies are in sight, and that nothing counts once it's up. |
-| A summit outlasts a reload | What's set aside to be saved is the whole summit, unchanged, except that a running clock is a quarter of a second short. Nothing is set aside once it's over. Whatever text is read, a draft that comes back differs by just its recorded alterations, and each earlier score counts every alteration once. | That the text reads back as what was saved, and that damaged text is refused. That the page saves at every step, and adds to the dossier once. Two tabs, storage that's full, and asking before abandoning. |
+| A summit outlasts a reload | What's set aside to be saved is the whole summit, unchanged, except that a running clock is a quarter of a second short. Nothing is set aside once it's over. Whatever text is read, a draft that comes back differs by just its recorded alterations, and each earlier score counts every alteration once. That rests on checks that are made on every read. | That the text reads back as what was saved, and that damaged text is refused. That the page saves at every step, and adds to the dossier once. Two tabs, storage that's full, and asking before abandoning. |
 | A best score is kept | Recording a score keeps the higher of it and that pace's best, and changes no other pace's. | That it's recorded when the last draft is in, and saved. |
 | Later drafts favor what you overlook | Handing in gives one sighting of each alteration, with its kind, its position and whether it was missed. In a dossier of up to 60, a miss in place of a catch raises the weights of its kind and position, and no others. What's always missed weighs at least twice what never is, and no weight is zero. Kinds and positions are raffled with as many tickets as their weights. | Working out which third of a line a word is in. That the sightings are saved, that the saved dossier reaches the typists, that they plant what they drew, and that the drafts that are dealt really lean its way. |
 | You're told what you overlook | The kind and the position that are named as weak have been missed, and have better odds than the average. If there's any such, the one with the best odds is named. | That the page puts them into words, and says "no weakness" just if the dossier has no miss. |
