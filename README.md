@@ -36,6 +36,38 @@ It's written in Stet, whose pages are experimental, and has only been tried in C
 - If the whole browser is killed, it may forget about a minute of saves, and bring back the summit
   and the dossier as they were then.
 
+## Night school
+
+It's reached from the first screen and the closing screen.
+
+- **The subject** is one of the five kinds or "Any kind", in one of the three positions or
+  "Anywhere". Each choice starts on the weak spot that the dossier names, or else is left open.
+  What's left open is drawn for each exercise, by the dossier's odds.
+- **A lesson** is ten exercises, with no clock. Each is one article in two copies, and no clause
+  comes twice. Two to four are clean, and any of the ten may be. Each of the others has exactly one
+  alteration, in either copy, which is always of the chosen kind and in the chosen position, on wide
+  paper or narrow. In a lesson on doubled words at the end of a line, at least three straddle a line
+  break.
+- Marking, signing, the keys and judging are as in a summit, though there's nothing for P to pause.
+  After each exercise come its corrections, and a miss comes back as an incident.
+- **"Ask the tutor"** works once in each exercise. It dims all but a run of eight words of the agreed
+  text, the same run in both copies. The run holds the alteration and the word on each side, at a
+  place that varies. A clean pair gets a run too, around an alteration that it might have had, so the
+  hint never tells whether the copies differ. Marks stay, and dimmed words can still be marked. The
+  tutor also says where the run begins and ends.
+- **The grade** is out of ten. An exercise with no miss and no false alarm earns one, or a half if
+  the tutor was asked. Any other earns nothing. The last screen gives the grade, how each exercise
+  went and a remark from the tutor.
+- **The report card** keeps the last five grades of each of the 24 subjects, and charts them, oldest
+  first, when that subject is picked and when its lesson ends. A grade is recorded once, when the
+  tenth exercise is handed in. Feeding the dossier to a goat leaves the card alone.
+- **The typists never hear of school.** Nothing done there changes the dossier, a best score or the
+  chosen pace.
+- **A lesson outlasts a reload** as a summit does, with its marks and its hint, but needs no recess.
+  There's one lesson or one summit at a time, which every tab shows, and no reload or second tab
+  gains a second try or a free hint. Leaving before the tenth exercise is in asks first, records no
+  grade and goes to the first screen. Once the last screen has been reached, a reload shows the first.
+
 ## Where the brief was open
 
 - "A deletion can be marked from the word on either side" is read generously. A dropped letter, a
@@ -79,6 +111,7 @@ site/src/game.tests checks the clock against a stopwatch, with ticks that come o
   alteration, or on one innocent word, count once.
 - When time runs out, your marks are judged as they stand. A clean pair isn't signed for you.
   The review then ignores the pointer for a second, in case a click was on its way to a word.
+- There are 48 clauses, sixteen on each topic, and each has its own incidents.
 - An article's first and last words are never altered.
 - Pausing, or leaving the tab, stops the clock and covers the copies.
 - A kind or a position that hasn't come up counts as a quarter missed, so that the typists try
