@@ -102,13 +102,18 @@ pub fn mark_all(tab: BrowserTab, side: Str) {
   for difference in differences(tab) { mark(tab, side, difference) }
 }
 
-// Marks a word in the first article that's well clear of any difference.
-pub fn raise_false_alarm(tab: BrowserTab) {
+// A word in the first article that's well clear of any difference.
+pub fn innocent_word(tab: BrowserTab, side: Str) -> Text {
   found = differences(tab).filter(it => it.passage == 0)
   var at = 0
-  while found.any(it => (it.left - at).abs() <= 2) { at += 1 }
-  tab.click(word_at(tab, "left", 0, at))
+  while found.any(it => ((if side == "left" { it.left } else { it.right }) - at).abs() <= 2) {
+    at += 1
+  }
+
+  word_at(tab, side, 0, at)
 }
+
+pub fn raise_false_alarm(tab: BrowserTab) { tab.click(innocent_word(tab, "left")) }
 
 // Goes on to the next draft whose copies have this many differences.
 pub fn skip_to(tab: BrowserTab, difference_count: Int) {

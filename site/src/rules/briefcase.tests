@@ -1,5 +1,8 @@
+import ./clauses
 import ./dossier { Dossier }
 import ./marking { Mark }
+import ./puns
+import ./slips
 import ./summit { Pace }
 import ./typeset { Paper }
 
@@ -75,4 +78,12 @@ test "a summit that has been changed is refused, even if it could be played" {
   text = packed_second_draft()
   expect text.contains(found) and unpack(text) is not none
   expect unpack(text.replace(found, changed)) is none
+}
+
+test "the first 24 clauses have just the puns that they had, so a review that was saved still opens" {
+  first_stock = clauses.stock.chunks(16).list().flat_map(pile => pile[..8].list())
+  words = first_stock.flat_map(it => it.text.words().list().map(word => Text(slips.bare(word))))
+  expect puns.all.filter(it => words.has(it.meant)).map(it => it.meant).join(" ")
+    == "beard bleating boat bridge coat crowns feast flat flight friends graze horse salmon songs "
+      + "stream three tide Whales"
 }

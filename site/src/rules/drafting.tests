@@ -28,3 +28,10 @@ test "no clause breaks into the same lines in both copies" {
     }
   }
 }
+
+test "there are sixteen clauses on each topic, and each has its own words and incidents" {
+  expect clauses.stock.size == 48
+  for topic in clauses.Topic.all { expect clauses.stock.count(it => it.topic == topic) == 16 }
+  written = clauses.stock.flat_map(it => [it.text, it.miscount, it.headline, it.fallout])
+  expect Set.of(written).size == 4 * 48
+}

@@ -1,4 +1,5 @@
 // Dropped letters that leave another word behind, and so have an incident of their own.
+// A saved review's seal covers its incidents, so a new pun can't be on a word in an older clause.
 import ./slips { Slip }
 
 pub data Pun { meant: Text, typed: Text, headline: Text, story: Text }
@@ -31,6 +32,12 @@ pub const all: List<Pun> = [
     "bride",
     "Wedding disrupted by traffic",
     "She has been very patient, and is now charging a toll.",
+  ),
+  pun(
+    "chain",
+    "chin",
+    "Ferry moored by the chin",
+    "The first mate has the strongest, and is keeping it up.",
   ),
   pun(
     "coat",
@@ -81,10 +88,40 @@ pub const all: List<Pun> = [
     "The charge went well for forty feet, and then stopped sharply.",
   ),
   pun(
+    "medal",
+    "meal",
+    "Veterans invited to a meal",
+    "The worms attended, and learned too late in what capacity.",
+  ),
+  pun(
+    "noise",
+    "nose",
+    "Plumber blamed for monster's nose",
+    "He has had a look up it, and says that it won't be cheap.",
+  ),
+  pun(
+    "pearl",
+    "peal",
+    "Oysters ring all night",
+    "Nobody may take a peal from them, and they know it.",
+  ),
+  pun(
+    "point",
+    "pint",
+    "Goats licensed to brew",
+    "It's the same pint every time, and nobody asks how they make it.",
+  ),
+  pun(
     "salmon",
     "salon",
     "Hairdressers seized at sea",
     "The navy has impounded a salon, and has never looked better.",
+  ),
+  pun(
+    "shore",
+    "shoe",
+    "Infant awarded to shoe",
+    "The old woman who lives there says that she has enough already.",
   ),
   pun(
     "songs",
@@ -99,12 +136,24 @@ pub const all: List<Pun> = [
     "Both nations now fish the steam. The catch comes up cooked.",
   ),
   pun(
+    "swear",
+    "sear",
+    "Witness fried in court",
+    "It was turned once on the cabbage, and its evidence was well done.",
+  ),
+  pun(
     "three",
     "tree",
     "Oak's opinions capped",
     "Nobody may hold more opinions than a tree. Parliament is unaffected.",
   ),
   pun("tide", "tie", "Necktie expected twice daily", "Crowds wait on the beach for it to come in."),
+  pun(
+    "town",
+    "ton",
+    "Goat officially weighs a ton",
+    "It has been barred from the ferry, and is not speaking to the census.",
+  ),
   pun(
     "Whales",
     "Wales",

@@ -79,7 +79,9 @@ pub fn Summit.new(seed: Int, pace: Pace, paper: Paper, dossier: Dossier) -> Summ
 
   var rng = random.new(seed)
   title = drafting.draw_title(edit rng)
-  deck = drafting.shuffled_clauses(edit rng)
+
+  // The deck is saved at every tick, so it has no more clauses than will be dealt.
+  deck = drafting.shuffled_clauses(edit rng)[..lengths.sum()].list()
   alteration_counts = plan_alterations(edit rng)
   var summit = Summit { title, pace, stage: :reviewing, verdicts: [], alteration_counts, deck, rng }
   summit.advance(paper, dossier)

@@ -34,11 +34,10 @@ test "a catch, a miss and a false alarm are each scored, and shown where they we
   tab = open_summit()
   skip_to(tab, 2)
   found = differences(tab)
-  innocent = words(tab, "right", 0).size - 1
-  expect found.all(it => it.passage > 0 or it.right < innocent - 2)
-  innocent_text = words(tab, "right", 0)[innocent]
+  innocent = player.innocent_word(tab, "right")
+  innocent_text = tab.texts(innocent)[0]
   mark(tab, "left", found[0])
-  tab.click(word_at(tab, "right", 0, innocent))
+  tab.click(innocent)
   submit(tab)
 
   expect stamp(tab) == "Slipped past"
@@ -75,9 +74,7 @@ test "catching everything and more is overzealous, and earns nothing for speed" 
   tab = open_summit()
   skip_to(tab, 2)
   mark_all(tab, "left")
-  innocent = words(tab, "right", 0).size - 1
-  expect differences(tab).all(it => it.passage > 0 or it.right < innocent - 2)
-  tab.click(word_at(tab, "right", 0, innocent))
+  tab.click(player.innocent_word(tab, "right"))
   submit(tab)
   expect stamp(tab) == "Overzealous"
     and ledger(tab) == "2 caught|200|1 false alarm|−40|This draft|160"
