@@ -63,7 +63,7 @@ spec fn Draft.has_wording_of(self, other: Draft) -> Bool {
   }
 }
 
-fn write_out(clause: Clause, edit rng: Rng) -> Passage {
+pub fn write_out(clause: Clause, edit rng: Rng) -> Passage {
   terms = drafting.draw_terms(edit rng)
   Passage { clause, terms, article: Article(terms.fill(clause.text)) }
 }
@@ -93,7 +93,7 @@ pub proof fn reads_alike_just_if_clean(draft: Draft) {
 }
 
 // One way to alter a draft. Those with a lower rank are tried first.
-data Chance { passage: Size, alteration: Alteration, rank: F64 }
+pub data Chance { passage: Size, alteration: Alteration, rank: F64 }
 
 // Makes one alteration of this kind, in the zone if it can and elsewhere if it can't. It returns
 // false if there's no room, as when every number has been altered already.
@@ -122,7 +122,7 @@ fn Draft.landing_zone(self, chance: Chance) -> Zone? {
   @paper.zone(trial, chance.alteration.side, chance.alteration.place)
 }
 
-fn Draft.chances(self, kind: Kind, edit rng: Rng) -> List<Chance> {
+pub fn Draft.chances(self, kind: Kind, edit rng: Rng) -> List<Chance> {
   claim every chance in result { chance.alteration.slip.kind() == kind }
 
   var chances = List<Chance>()
