@@ -1,8 +1,11 @@
-// Hand-made drafts, for the tests of several modules.
+// Hand-made drafts and subjects, for the tests of several modules.
 import ./article { Alteration, Article }
 import ./clauses
 import ./draft { Passage }
 import ./drafting { Terms }
+import ./slips { Kind }
+import ./subject { Subject }
+import ./typeset { Zone }
 
 const terms = Terms {
   official: "Admiral",
@@ -27,3 +30,9 @@ pub fn grazing(alterations: [Alteration]) -> Passage {
   for alteration in alterations { expect article.alter(alteration) }
   Passage { clause, terms, article }
 }
+
+pub const every_subject = open_or(Kind.all).flat_map(kind => {
+  open_or(Zone.all).map(zone => Subject { kind, zone })
+})
+
+fn open_or<T: Copy>(choices: [T]) -> List<T?> { choices.map(it => some(it)) + [none] }
