@@ -1,8 +1,9 @@
-// Packs an unfinished summit into text, so that it can outlast a reload.
+// Packs an unfinished summit or lesson into text, so that it can outlast a reload.
 import crc
 import json { Json }
 import ./article { Side }
 import ./draft { Draft }
+import ./lesson { Lesson }
 import ./summit { Summit }
 
 // `tab` is never read. It keeps a tab from taking another's text for its own.
@@ -47,6 +48,32 @@ fn seal_for(summit: Summit) -> u32 {
   } else if summit.verdicts.last() is some(verdict) {
     text.add(line_lengths(verdict.draft))
     for it in summit.incidents() { text.add(it.report.headline + it.report.story) }
+  }
+
+  crc.crc32(0, text)
+}
+
+data Satchel { lesson: Lesson, seal: u32 }
+Satchel is Json { is_saved = true }
+
+// It's none once the lesson is over.
+pub fn pack_lesson(lesson: Lesson) -> Text? {
+  if lesson.stage is :over { return none }
+  json.encode(Satchel { lesson, seal: seal_for_lesson(lesson) })
+}
+
+pub fn unpack_lesson(text: Str) -> Lesson? {
+  found = try json.try_decode<Satchel>(text)
+  if found.seal == seal_for_lesson(found.lesson) { found.lesson } else { none }
+}
+
+fn seal_for_lesson(lesson: Lesson) -> u32 {
+  var text = "{json.encode(lesson)} {lesson.grade()}"
+  if lesson.stage is :reading(current) {
+    text.add(line_lengths(current.desk.draft))
+  } else if lesson.handed_in.last() is some(last) {
+    text.add(line_lengths(last.desk.draft))
+    for it in lesson.incidents() { text.add(it.report.headline + it.report.story) }
   }
 
   crc.crc32(0, text)

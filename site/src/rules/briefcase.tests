@@ -3,6 +3,7 @@ import ./dossier { Dossier }
 import ./marking { Mark }
 import ./puns
 import ./slips
+import ./subject { Subject }
 import ./summit { Pace }
 import ./typeset { Paper }
 
@@ -86,4 +87,61 @@ test "the first 24 clauses have just the puns that they had, so a review that wa
   expect puns.all.filter(it => words.has(it.meant)).map(it => it.meant).join(" ")
     == "beard bleating boat bridge coat crowns feast flat flight friends graze horse salmon songs "
       + "stream three tide Whales"
+}
+
+fn reloaded_lesson(lesson: Lesson) -> Lesson {
+  unpack_lesson(pack_lesson(lesson) else panic("it isn't over")) else panic("it comes back")
+}
+
+test "a lesson that's reloaded at every stage goes just like one that never is" (
+  seed: u32,
+  subject: Subject,
+  rounds: [(Paper, Side, u8, Bool); 10],
+) {
+  set_time_limit(2m)
+
+  var steady = Lesson(seed, subject, :wide, Dossier {})
+  var restless = copy steady
+  for (paper, side, place, is_helped) in rounds {
+    mark = Mark { side, place: place % 16 }
+    steady.toggle(mark)
+    restless.toggle(mark)
+    if is_helped {
+      steady.ask_tutor()
+      restless.ask_tutor()
+    }
+
+    restless = reloaded_lesson(restless)
+    expect restless.stage == steady.stage and restless.hand_in() == steady.hand_in()
+    restless = reloaded_lesson(restless)
+    expect restless.stage == steady.stage and restless.handed_in == steady.handed_in
+    steady.advance(paper)
+    restless.advance(paper)
+  }
+
+  expect restless.seed == seed and restless.subject == subject and pack_lesson(restless) is none
+}
+
+fn packed_hint() -> Text {
+  var lesson = Lesson(1, Subject { kind: :comma }, :wide, Dossier {})
+  lesson.ask_tutor()
+  pack_lesson(lesson) else panic("it isn't over")
+}
+
+test "a lesson that has been changed is refused, even if it could be played" {
+  (found, changed) = each(
+    (`"was_tutor_asked":true`, `"was_tutor_asked":false`),
+    (`"subject":{"kind":"comma"}`, `"subject":{}`),
+    (`"seed":1`, `"seed":2`),
+    (`"agreed":["`, `"agreed":["Baa`),
+    (`"plan":[`, `"plan":[],"rest":[`),
+  )
+  text = packed_hint()
+  expect text.contains(found) and unpack_lesson(text) is not none
+  expect unpack_lesson(text.replace(found, changed)) is none
+}
+
+test "a lesson is never taken for a summit, nor a summit or nonsense for a lesson" {
+  expect unpack(packed_hint()) is none
+  expect unpack_lesson(each(packed_second_draft(), "", "goats", `{"lesson":{},"seal":0}`)) is none
 }
