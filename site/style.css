@@ -4,6 +4,7 @@
 
 /* The page is a baize table with papers on it. Each view's own rules are beside it in src/views. */
 :root {
+  --baize-lit: #20544b;
   --baize: #17403a;
   --baize-dark: #0f2d29;
   --chalk: #f6efdc;
@@ -28,13 +29,22 @@
   --gutter: max(0.75rem, 2vw, (100vw - 72rem) / 2);
 }
 
+/* At night school, the baize is seen by moonlight, and a sheet has just one article to hold. */
+:root:has(.night) {
+  --baize-lit: #2b4170;
+  --baize: #1e2f55;
+  --baize-dark: #131e3a;
+  --chalk-faded: #c3cde4;
+  --sheet-height: 19rem;
+}
+
 html { background: var(--baize-dark); scroll-padding: 5rem 0 7rem; }
 
 .room {
   display: flex;
   flex-direction: column;
   min-height: 100dvh;
-  background: radial-gradient(ellipse at 50% 20%, #20544b, var(--baize) 55%, var(--baize-dark));
+  background: radial-gradient(ellipse at 50% 20%, var(--baize-lit), var(--baize) 55%, var(--baize-dark));
   color: var(--chalk);
 }
 
@@ -71,6 +81,43 @@ button.chalk:hover { background: #ffffff1a; }
 button.chalk:focus-visible, button.seal.brass:focus-visible {
   outline: 2px solid var(--chalk);
   outline-offset: 2px;
+}
+
+/* Choices are radio buttons that look like tiles. */
+
+.choices {
+  display: grid;
+  grid-template-columns: repeat(var(--across, 3), 1fr);
+  gap: 0.5rem;
+  min-width: 0;
+  margin: 0;
+  padding: 0;
+  border: 0;
+}
+
+.choices label {
+  position: relative;
+  display: block;
+  padding: 0.4rem;
+  border: 1px solid #ffffff38;
+  border-radius: var(--radius);
+  color: var(--chalk);
+  line-height: 1.25;
+  text-align: center;
+}
+
+.choices label small { display: block; color: var(--chalk-faded); font-size: 0.85rem; }
+.choices label:has(:checked) { border-color: var(--brass); background: #e6bd6322; color: var(--brass); }
+.choices label:has(:focus-visible) { outline: 2px solid var(--chalk); outline-offset: 2px; }
+
+.choices input {
+  position: absolute;
+  inset: 0;
+  width: 100%;
+  height: 100%;
+  margin: 0;
+  opacity: 0;
+  cursor: pointer;
 }
 
 .paper {

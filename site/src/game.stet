@@ -1,27 +1,32 @@
-// The page's state: the summit in progress, and what's saved between visits.
+// The page's state: the summit or the lesson in progress, and what's saved between visits.
 import page
 import storage
 import widgets/dialog
 import ./rules/briefcase
 import ./rules/career { Bests }
 import ./rules/dossier { Dossier }
+import ./rules/lesson { Lesson }
 import ./rules/marking { Mark }
+import ./rules/subject { Subject }
 import ./rules/summit { Pace, Summit }
 import ./rules/typeset { Paper }
 
 // In a window of fewer pixels than this, long lines would need type too small to read a comma in.
 const least_width_for_wide_paper = 1000
 
-// The summit isn't in a slot, since a save that fails has to take the one before it away too.
-const summit_key = "summit"
+// A summit and a lesson share this key, so there's only ever one of them. It isn't a slot's, since
+// a save that fails has to take the one before it away too.
+const business_key = "summit"
+
+pub type Business = idle | summit(Summit) | choosing_subject | lesson(Lesson)
 
 var tab_id = page.uuid()
 
 // What was saved when this tab last looked. If it has changed since, another tab has been used.
-var saved_text = Storage.get(:local, summit_key)
+var saved_text = Storage.get(:local, business_key)
 
-pub var summit: Summit? = summit_in(@saved_text)
-pub var is_in_recess = @summit?.stage is some(:reading(_))
+pub var business = business_in(@saved_text)
+pub var is_in_recess = @business is :summit(summit) and summit.stage is :reading(_)
 
 // The time since this has yet to come off the clock, if it's running.
 var charged_until = Clock.monotonic()
@@ -29,12 +34,13 @@ var charged_until = Clock.monotonic()
 live saved_dossier = storage.slot("dossier", Dossier {})
 live saved_bests = storage.slot("bests", Bests {})
 live saved_pace = storage.slot("pace", Pace.brisk)
-live other_tabs = storage.watch(summit_key, on.outside_change: _ = catch_up())
+live other_tabs = storage.watch(business_key, on.outside_change: _ = catch_up())
 
 pub live dossier = @saved_dossier.value
 pub live bests = @saved_bests.value
 pub live pace = @saved_pace.value
-pub live is_reading = @summit is some(summit) and summit.stage is :reading(_)
+pub live is_reading = @business is :summit(summit) and summit.stage is :reading(_)
+pub live is_in_exercise = @business is :lesson(lesson) and lesson.stage is :reading(_)
 live is_clock_running = @is_reading and not @is_in_recess
 
 // A draft keeps the paper that it was dealt on, so its lines don't move if the window is resized.
@@ -42,11 +48,13 @@ fn paper_for_window() -> Paper {
   if Window.size().0 < least_width_for_wide_paper { :narrow } else { :wide }
 }
 
+fn draw_seed() -> Int { Random.below(1 << 53) }
+
 pub fn choose_pace(chosen: Pace) { @saved_pace.set(chosen) }
 
 pub fn begin() {
   act(() => {
-    @summit = Summit(Random.below(1 << 53), @pace, paper_for_window(), @dossier)
+    @business = :summit(Summit(draw_seed(), @pace, paper_for_window(), @dossier))
     start_clock()
   })
 }
@@ -54,7 +62,7 @@ pub fn begin() {
 pub fn toggle(passage: Size, mark: Mark) {
   act(() => {
     keep_time()
-    if edit @summit is some(summit) { summit.toggle(passage, mark) }
+    if edit @business is :summit(summit) { summit.toggle(passage, mark) }
   })
 }
 
@@ -62,20 +70,22 @@ pub fn hand_in() { act(() => judge_draft()) }
 
 fn judge_draft() {
   charge_for_time()
-  sightings = if edit @summit is some(summit) { summit.hand_in() } else { return }
+  sightings = if edit @business is :summit(summit) { summit.hand_in() } else { return }
 
   // The unjudged draft goes first, so that it's never saved beside its own sightings. That also
   // gives the dossier and the bests first claim on any room that's left.
   store(none)
   @saved_dossier.change(it => it.record(sightings))
-  if @summit is some(summit) and summit.is_complete() { record_best(summit.pace, summit.points()) }
+  if @business is :summit(summit) and summit.is_complete() {
+    record_best(summit.pace, summit.points())
+  }
 }
 
 fn record_best(pace: Pace, points: Int) { @saved_bests.change(it => it.record(pace, points)) }
 
 pub fn advance() {
   act(() => {
-    if edit @summit is some(summit) { summit.advance(paper_for_window(), @dossier) }
+    if edit @business is :summit(summit) { summit.advance(paper_for_window(), @dossier) }
     start_clock()
   })
 }
@@ -124,13 +134,31 @@ action abandon_if_sure() {
 
 pub fn walk_out() {
   act(() => {
-    @summit = none
+    @business = :idle
     @is_in_recess = false
   })
 }
 
-// Every change to the summit goes through here. If another tab has moved it on, the change was
-// meant for a screen that's out of date, and isn't made.
+pub fn go_to_school() { act(() => @business = :choosing_subject) }
+
+pub fn begin_lesson(subject: Subject) {
+  act(() => @business = :lesson(Lesson(draw_seed(), subject, paper_for_window(), @dossier)))
+}
+
+pub fn toggle_in_exercise(mark: Mark) { study(lesson => lesson.toggle(mark)) }
+
+pub fn hand_in_exercise() { study(lesson => _ = lesson.hand_in()) }
+
+pub fn advance_lesson() { study(lesson => lesson.advance(paper_for_window())) }
+
+fn study(change: fn(edit Lesson)) {
+  act(() => {
+    if edit @business is :lesson(lesson) { change(edit lesson) }
+  })
+}
+
+// Every change to the summit or the lesson goes through here. If another tab has moved it on, the
+// change was meant for a screen that's out of date, and isn't made.
 fn act(change: fn()) {
   if catch_up() { return }
   change()
@@ -139,9 +167,9 @@ fn act(change: fn()) {
 
 // Takes on whatever another tab has saved, and returns false if there's nothing new.
 fn catch_up() -> Bool {
-  text = Storage.get(:local, summit_key)
+  text = Storage.get(:local, business_key)
   if text == @saved_text { return false }
-  @summit = summit_in(text)
+  @business = business_in(text)
   @saved_text = text
   @is_in_recess = @is_reading
   abandon_if_sure.stop()
@@ -156,14 +184,22 @@ task stop_other_clocks {
   }
 }
 
-fn summit_in(text: Text?) -> Summit? { briefcase.unpack(try text) }
+fn business_in(saved: Text?) -> Business {
+  text = saved else return :idle
+  if briefcase.unpack(text) is some(summit) { return :summit(summit) }
+  if briefcase.unpack_lesson(text) is some(lesson) { :lesson(lesson) } else { :idle }
+}
 
-fn packed_summit() -> Text? {
-  briefcase.pack(try @summit, @tab_id, is_clock_running: @is_clock_running)
+fn packed_business() -> Text? {
+  match @business {
+    :summit(summit) => briefcase.pack(summit, @tab_id, is_clock_running: @is_clock_running)
+    :lesson(lesson) => briefcase.pack_lesson(lesson)
+    :idle | :choosing_subject => none
+  }
 }
 
 fn save() {
-  text = packed_summit()
+  text = packed_business()
   store(text)
   if @saved_text != text { return }
 
@@ -178,12 +214,12 @@ fn save() {
   }
 }
 
-// A save that's out of date would give back time, or a draft that has been judged.
+// A save that's out of date would give back time, a hint, or a draft that has been judged.
 fn store(text: Text?) {
   if text == @saved_text { return }
-  if Storage.set(:local, summit_key, text) {
+  if Storage.set(:local, business_key, text) {
     @saved_text = text
-  } else if Storage.set(:local, summit_key, none) {
+  } else if Storage.set(:local, business_key, none) {
     @saved_text = none
   }
 }
@@ -195,13 +231,15 @@ fn charge_for_time() {
   if @is_in_recess { return }
   ms = (Clock.monotonic() - @charged_until).ms()
   @charged_until += Duration.from_ms(ms)
-  if edit @summit is some(summit) { summit.spend(ms) }
+  if edit @business is :summit(summit) { summit.spend(ms) }
 }
 
 // The player acts between ticks, so the clock is brought up to date before each thing that they do.
 fn keep_time() {
   charge_for_time()
-  if @summit?.stage is some(:reading(desk)) and desk.is_out_of_time() { judge_draft() }
+  if @business is :summit(summit) and summit.stage is :reading(desk) and desk.is_out_of_time() {
+    judge_draft()
+  }
 }
 
 // The time from one tick to the next. It's a port so that a test can make the ticks late, as a busy

@@ -31,8 +31,7 @@ pub fn grazing(alterations: [Alteration]) -> Passage {
   Passage { clause, terms, article }
 }
 
-pub const every_subject = open_or(Kind.all).flat_map(kind => {
-  open_or(Zone.all).map(zone => Subject { kind, zone })
-})
+pub const every_subject =
+  open_or(Kind.all).flat_map(kind => { open_or(Zone.all).map(zone => Subject { kind, zone }) })
 
 fn open_or<T: Copy>(choices: [T]) -> List<T?> { choices.map(it => some(it)) + [none] }

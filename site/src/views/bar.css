@@ -34,6 +34,7 @@ h1 {
 .beads i { width: 0.6rem; height: 0.6rem; border: 1px solid #ffffff66; border-radius: 50%; }
 .beads .current { border: 2px solid var(--brass); }
 .beads .settled { border: 0; background: var(--brass); }
+.beads .helped { border-color: var(--brass); background: linear-gradient(90deg, var(--brass) 50%, #0000 0); }
 .beads .troubled { border: 0; border-radius: 1px; background: #f0705f; }
 
 .points { color: var(--chalk-faded); white-space: nowrap; }

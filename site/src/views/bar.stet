@@ -1,9 +1,10 @@
-// The bar along the top of a summit, with its progress, its points and the clock.
+// The bar along the top of a summit or a lesson, with its progress, its score and any clock.
 import icons { Icon }
 import ../game
 import ../rules/desk { Desk }
+import ../rules/lesson { Lesson, exercise_count }
 import ../rules/summit { Summit, draft_count }
-import ./figures { clock_text, points_text }
+import ./figures { clock_text, grade_text, points_text }
 
 const urgent_seconds = 10
 
@@ -53,4 +54,31 @@ view Countdown(desk: Desk) {
       if @is_urgent { "{urgent_seconds} seconds left" }
     </span>
   </div>
+}
+
+pub view LessonBar(lesson: Lesson) {
+  <header>
+    <div class="treaty">
+      <h1>{lesson.subject.title()}</h1>
+      <p>
+        <span class="round">"Exercise {lesson.exercise_number()} of {exercise_count}"</span>
+        <LessonProgress lesson={lesson}/>
+      </p>
+    </div>
+    <p class="points"><b>{grade_text(lesson.grade())}</b> " earned"</p>
+  </header>
+}
+
+// A bead for each exercise, which is as full as the mark that it earned.
+view LessonProgress(lesson: Lesson) {
+  <span class="beads" aria-hidden="true">
+    for index in 0..exercise_count {
+      match lesson.handed_in.get(index).map(it => it.earned()) {
+        some(0) => <i class="troubled"></i>
+        some(1) => <i class="helped"></i>
+        some(_) => <i class="settled"></i>
+        none => <i class.current={index + 1 == lesson.exercise_number()}></i>
+      }
+    }
+  </span>
 }

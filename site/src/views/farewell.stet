@@ -52,6 +52,7 @@ view Appointment(summit: Summit) {
     <div class="stack">
       <button class="seal" on.click={game.begin()}>"Open another summit"</button>
       <button on.click={game.walk_out()}>"Change the pace"</button>
+      <button on.click={game.go_to_school()}>"Night school"</button>
     </div>
   </div>
 }

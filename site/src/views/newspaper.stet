@@ -5,7 +5,7 @@ import ../rules/incidents { Incident }
 import ../rules/verdict { Verdict }
 import ./sheets { article_name }
 
-// There's one for each draft of a summit.
+// There's one for each exercise of a lesson, and a summit has the first six.
 const quiet_news: List<(Text, Text)> = [
   ("Nothing happens", "Experts call it the finest day for diplomacy in living memory."),
   ("Goat eats grass", "The grass was its own, and no treaty was involved."),
@@ -13,6 +13,10 @@ const quiet_news: List<(Text, Text)> = [
   ("Fish unavailable for comment", "Our war correspondent has been moved to the gardening page."),
   ("No fresh outrage", "The navy has been repainted, for something to do."),
   ("Editor begs for scandal", "“One comma,” he said. “I'm not asking for much.”"),
+  ("Ferry arrives", "Witnesses describe a boat, which then stopped."),
+  ("Tide goes out", "Sources close to the sea say that it may be back."),
+  ("Ambassador has a nap", "Both sides have welcomed it as his finest work."),
+  ("Correction", "Yesterday we reported that nothing happened. It was slightly less than that."),
 ]
 
 pub view Newspaper(verdict: Verdict, edition: Int, children: view()) {

@@ -1,44 +1,60 @@
-// The screen on which a draft is read and marked.
+// The screen on which a draft or an exercise is read and marked.
 import icons { Icon }
 import widgets/dialog
 import ../game
 import ../rules/desk { Desk }
+import ../rules/exercise { Exercise }
+import ../rules/marking { Mark }
 import ./pencil { Markable }
 import ./sheets { Sheets }
 
 pub view Reading(desk: Desk) {
   // The copies are covered in a recess, since the clock has stopped.
   <main class.covered={game.is_in_recess} tabindex="-1" autofocus>
-    <Sheets passage_count={desk.draft.passages.size}>
-      view passage(index, side) {
-        <Markable
-          id="copy-{side.name}-{index}"
-          paper={desk.draft.paper}
-          article={desk.draft.passages[index].article}
-          side={side}
-          marks={desk.marks[index]}
-          on.toggle={game.toggle(index, value)}
-        />
-      }
-    </Sheets>
+    <Copies desk={desk} on.toggle={game.toggle(value.0, value.1)}/>
   </main>
-  <HandIn mark_count={desk.mark_count()}/>
+  <HandIn mark_count={desk.mark_count()} is_summit on.hand_in={game.hand_in()}/>
   if game.is_in_recess { <Recess/> }
 }
 
-view HandIn(mark_count: Int) {
+pub view ReadingExercise(exercise: Exercise) {
+  <main tabindex="-1" autofocus>
+    <Copies desk={exercise.desk} on.toggle={game.toggle_in_exercise(value.1)}/>
+  </main>
+  <HandIn mark_count={exercise.desk.mark_count()} on.hand_in={game.hand_in_exercise()}/>
+}
+
+// `on.toggle` gets the passage and the mark.
+view Copies(desk: Desk, on.toggle: (Size, Mark)) {
+  <Sheets passage_count={desk.draft.passages.size}>
+    view passage(index, side) {
+      <Markable
+        id="copy-{side.name}-{index}"
+        paper={desk.draft.paper}
+        article={desk.draft.passages[index].article}
+        side={side}
+        marks={desk.marks[index]}
+        on.toggle={on.toggle((index, value))}
+      />
+    }
+  </Sheets>
+}
+
+view HandIn(mark_count: Int, is_summit: Bool = false, on.hand_in) {
   <footer>
     <p>
       if mark_count == 0 {
         "Mark each difference in either copy. If there are none, sign."
       } else {
-        "There may be more. Pick a marked word again to rub it out."
+        if is_summit { "There may be more. " }
+        "Pick a marked word again to rub it out."
       }
       <span class="keys">
-        "Tab and the arrows move · Space marks · Ctrl or ⌘ with Enter hands in · P pauses"
+        "Tab and the arrows move · Space marks · Ctrl or ⌘ with Enter hands in"
+        if is_summit { " · P pauses" }
       </span>
     </p>
-    <button class="seal" class.brass={mark_count == 0} on.click={game.hand_in()}>
+    <button class="seal" class.brass={mark_count == 0} on.click={on.hand_in()}>
       if mark_count == 0 {
         <Icon name={icons.feather}/> "They agree: sign"
       } else {

@@ -1,11 +1,13 @@
-// The screen that follows a draft, and shows what came of it.
+// The screen that follows a draft or an exercise, and shows what came of it.
 import icons { Icon }
 import ../game
+import ../rules/lesson { Lesson }
 import ../rules/summit { Summit }
+import ../rules/verdict { Verdict }
 import ./blind_spots
 import ./corrections { Corrections }
 import ./newspaper { Newspaper }
-import ./scorecard { Scorecard }
+import ./scorecard { ExerciseCard, Scorecard }
 import ./strait { Strait }
 
 const time_to_notice = 1s
@@ -39,10 +41,34 @@ pub view Reviewing(summit: Summit) {
         <Strait troubles={summit.incidents().map(it => it.topic)}/>
       </Newspaper>
     </div>
-    <h2>"The copies, corrected"</h2>
-    <Corrections verdict={verdict}/>
-    <button class="chalk onward" on.click={game.advance()}>
-      "Carry on" <Icon name={icons.arrow_right}/>
-    </button>
+    <Corrected verdict={verdict} on.advance={game.advance()}/>
   </main>
+}
+
+pub view ReviewingExercise(lesson: Lesson) {
+  exercise = lesson.handed_in.last() else return
+  verdict = exercise.verdict()
+
+  <main>
+    <div class="report">
+      <ExerciseCard exercise={exercise}>
+        <button class="seal" on.click={game.advance_lesson()}>
+          if lesson.is_complete() { "See your grade" } else { "Next exercise" }
+          <Icon name={icons.arrow_right}/>
+        </button>
+      </ExerciseCard>
+      <Newspaper verdict={verdict} edition={lesson.exercise_number()}>
+        <Strait troubles={lesson.incidents().map(it => it.topic)}/>
+      </Newspaper>
+    </div>
+    <Corrected verdict={verdict} on.advance={game.advance_lesson()}/>
+  </main>
+}
+
+view Corrected(verdict: Verdict, on.advance) {
+  <h2>"The copies, corrected"</h2>
+  <Corrections verdict={verdict}/>
+  <button class="chalk onward" on.click={on.advance()}>
+    "Carry on" <Icon name={icons.arrow_right}/>
+  </button>
 }

@@ -1,6 +1,7 @@
-// The points for one draft, under a rubber stamp.
+// What one draft or exercise earned, under a rubber stamp.
+import ../rules/exercise { Exercise }
 import ../rules/verdict { Score }
-import ./figures { points_text }
+import ./figures { grade_text, points_text }
 
 table Stamp    | words: Str        | remark: Str {
   ratified     | "Ratified"        | "The copies agreed, and you had the nerve to say so."
@@ -38,7 +39,7 @@ fn ledger(score: Score) -> List<(Text, Int)> {
   lines.filter(line => line.1 != 0)
 }
 
-pub view Scorecard(score: Score, children: view()) {
+view Stamped(score: Score, children: view()) {
   live stamp = stamp_for(score)
 
   <section class="scorecard paper">
@@ -46,6 +47,12 @@ pub view Scorecard(score: Score, children: view()) {
       {@stamp.words}
     </h2>
     <p class="remark">{@stamp.remark}</p>
+    children()
+  </section>
+}
+
+pub view Scorecard(score: Score, children: view()) {
+  <Stamped score={score}>
     <dl>
       for line in ledger(score) key line.0 {
         <div><dt>{line.0}</dt><dd>{points_text(line.1)}</dd></div>
@@ -53,5 +60,20 @@ pub view Scorecard(score: Score, children: view()) {
       <div class="total"><dt>"This draft"</dt><dd>{points_text(score.points())}</dd></div>
     </dl>
     children()
-  </section>
+  </Stamped>
+}
+
+pub view ExerciseCard(exercise: Exercise, children: view()) {
+  live judged = exercise.verdict()
+
+  <Stamped score={@judged.score}>
+    <dl>
+      if @judged.sightings().first() is some(seen) {
+        <div><dt>"Kind"</dt><dd>{seen.kind.label}</dd></div>
+        <div><dt>"Position"</dt><dd>"{seen.zone.label} of the line"</dd></div>
+      }
+      <div class="total"><dt>"This exercise"</dt><dd>{grade_text(exercise.earned())}</dd></div>
+    </dl>
+    children()
+  </Stamped>
 }

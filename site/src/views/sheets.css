@@ -2,7 +2,7 @@
   display: grid;
   grid-template-columns: 1fr 1fr;
   grid-template-rows: repeat(var(--rows), auto) 1fr;
-  min-height: min(100dvh - 11.5rem, 32rem);
+  min-height: min(100dvh - 11.5rem, var(--sheet-height, 32rem));
   column-gap: clamp(0.75rem, 2vw, 1.75rem);
   color: var(--ink);
 }

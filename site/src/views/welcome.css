@@ -23,41 +23,6 @@ main > :global(.specimen) { grid-area: 2 / 2 / 4; align-content: center; }
 .start .seal { flex: 1; }
 .start .row { align-items: stretch; }
 
-fieldset {
-  display: grid;
-  grid-template-columns: repeat(3, 1fr);
-  gap: 0.5rem;
-  min-width: 0;
-  margin: 0;
-  padding: 0;
-  border: 0;
-}
-
-label {
-  position: relative;
-  display: block;
-  padding: 0.4rem;
-  border: 1px solid #ffffff38;
-  border-radius: var(--radius);
-  color: var(--chalk);
-  line-height: 1.25;
-  text-align: center;
-}
-
-label small { display: block; color: var(--chalk-faded); font-size: 0.85rem; }
-label:has(:checked) { border-color: var(--brass); background: #e6bd6322; color: var(--brass); }
-label:has(:focus-visible) { outline: 2px solid var(--chalk); outline-offset: 2px; }
-
-input {
-  position: absolute;
-  inset: 0;
-  width: 100%;
-  height: 100%;
-  margin: 0;
-  opacity: 0;
-  cursor: pointer;
-}
-
 dl {
   display: grid;
   grid-column: 1 / -1;
@@ -75,4 +40,6 @@ dd { color: var(--chalk-faded); font-size: 0.95rem; }
   main { grid-template-columns: minmax(0, 1fr); }
   main > :global(.specimen) { grid-area: auto; }
   .pitch p { font-size: 1rem; }
+  .start .seal { flex-basis: 100%; }
+  .start .row > :global(.chalk) { flex: 1; }
 }

@@ -1,4 +1,5 @@
 // The first screen, which explains the game and starts it.
+import icons { Icon }
 import ../game
 import ../rules/summit { Pace }
 import ./blind_spots { DossierButton }
@@ -21,6 +22,9 @@ pub view Welcome() {
       <PaceChoice/>
       <div class="row">
         <button class="seal brass" on.click={game.begin()}>"Open the summit"</button>
+        <button class="chalk" on.click={game.go_to_school()}>
+          <Icon name={icons.graduation_cap}/> "Night school"
+        </button>
         <DossierButton/>
       </div>
     </div>
@@ -29,7 +33,7 @@ pub view Welcome() {
 }
 
 view PaceChoice() {
-  <fieldset>
+  <fieldset class="choices">
     <legend class="sr-only">"Pace"</legend>
     for pace in Pace.all {
       <label>
