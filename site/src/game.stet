@@ -147,6 +147,8 @@ pub fn begin_lesson(subject: Subject) {
 
 pub fn toggle_in_exercise(mark: Mark) { study(lesson => lesson.toggle(mark)) }
 
+pub fn ask_tutor() { study(lesson => lesson.ask_tutor()) }
+
 pub fn hand_in_exercise() { study(lesson => _ = lesson.hand_in()) }
 
 pub fn advance_lesson() { study(lesson => lesson.advance(paper_for_window())) }

@@ -43,3 +43,7 @@ pub fn grade(tab: BrowserTab) -> List<Text> { tab.texts(css(".grade")) }
 pub fn records(tab: BrowserTab) -> List<Text?> {
   ["dossier", "bests", "pace"].map(key => tab.stored(:local, key))
 }
+
+pub fn lit(tab: BrowserTab, side: Str) -> List<Text> {
+  tab.texts(css(".sheet.{side} .word:not(.dimmed)"))
+}

@@ -11,7 +11,7 @@ import ./slips { Kind }
 import ./typeset { Paper, Zone }
 import ./verdict { Verdict }
 
-pub const run_length = 8
+const run_length = 8
 
 // The alteration that an exercise is set around.
 pub data Aim { kind: Kind, zone: Zone, must_straddle: Bool = false }
@@ -127,10 +127,30 @@ pub fn Exercise.ask_tutor(edit self) {
   @was_tutor_asked = true
 }
 
-pub fn Exercise.is_dimmed(self, place: Size) -> Bool {
-  claim result == (@was_tutor_asked and not (@run_start <= place < @run_start + 8))
+// The places of the first and last words that the tutor leaves lit.
+pub data Run { first: Size, last: Size }
 
-  @was_tutor_asked and (place < @run_start or place >= @run_start + run_length)
+pub fn Run.has(self, place: Int) -> Bool { @first <= place <= @last }
+
+pub fn Exercise.hint(self) -> Run? {
+  claim (result is not none) == @was_tutor_asked
+  claim if result is some(run) {
+    run.first == @run_start
+      and run.last - run.first + 1 == 8
+      and run.last < @passage().article.agreed.size
+  }
+
+  // No word that would catch the alteration is dimmed.
+  claim if result is some(run) {
+    every alteration in @passage().article.alterations {
+      every mark: Mark {
+        if marking.is_on_or_beside(mark, alteration) { run.has(mark.place) }
+      }
+    }
+  }
+
+  if not @was_tutor_asked { return none }
+  Run { first: @run_start, last: @run_start + run_length - 1 }
 }
 
 pub fn Exercise.verdict(self) -> Verdict { verdict.judge(@desk) }

@@ -15,6 +15,15 @@
   .word:hover span { background: #e9c96a66; box-shadow: 0 0 0 0.12em #e9c96a66; }
 }
 
+/* The tutor's run lies in lamplight. A mark on a dimmed word stays as red as it was. */
+.word.lit { border-radius: 0; background: #ffdf7e70; }
+.word.dimmed { color: #231f1a66; }
+.word.dimmed:is(:hover, :focus-visible) { color: #231f1ab3; }
+
+@media (forced-colors: active) {
+  .word.dimmed { color: GrayText; }
+}
+
 /* A mark is a loop of red pencil, which stays clear of the word's comma. */
 .word[aria-pressed="true"] span::after {
   content: "";

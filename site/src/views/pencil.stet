@@ -1,6 +1,7 @@
 // One article in one copy, whose words can be marked by pointer or by keyboard.
 import widgets/list_keys
 import ../rules/article { Article, Side, Word }
+import ../rules/exercise { Run }
 import ../rules/marking { Mark }
 import ../rules/typeset { Line, Paper }
 import ./sheets { Lines }
@@ -12,6 +13,7 @@ pub view Markable(
   article: Article,
   side: Side,
   marks: List<Mark>,
+  hint: Run? = none,
   on.toggle: Mark,
 ) {
   var cursor: Size = 0
@@ -30,6 +32,9 @@ pub view Markable(
         position = @words.find(word) else return
         <button
           class="word plain"
+          class.lit={hint is some(run) and run.has(word.place)}
+          class.dimmed={hint is some(run) and not run.has(word.place)}
+          aria-description={hint.map(run => part_in(run, word.place))}
           tabindex={if position == @cursor { 0 } else { -1 }}
           aria-pressed={marks.has(mark)}
           on.focus={@cursor = position}
@@ -40,6 +45,13 @@ pub view Markable(
       }
     </Lines>
   </div>
+}
+
+// What the dimming says, for someone who can't see it.
+fn part_in(run: Run, place: Size) -> Text {
+  if place == run.first { return "The tutor's run begins here" }
+  if place == run.last { return "The tutor's run ends here" }
+  if run.has(place) { "In the tutor's run" } else { "Dimmed" }
 }
 
 // A cursor counts words from the start of the article. This is none if the key goes nowhere.

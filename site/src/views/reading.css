@@ -1,4 +1,5 @@
 main { flex: 1; }
+.exercise { align-content: center; }
 .covered { visibility: hidden; }
 
 footer {
@@ -33,4 +34,5 @@ footer button { flex: none; min-width: 16rem; }
   }
 
   footer p { font-size: 0.8rem; text-align: center; }
+  .exercise { align-content: start; }
 }

@@ -3,10 +3,11 @@ import icons { Icon }
 import widgets/dialog
 import ../game
 import ../rules/desk { Desk }
-import ../rules/exercise { Exercise }
+import ../rules/exercise { Exercise, Run }
 import ../rules/marking { Mark }
 import ./pencil { Markable }
 import ./sheets { Sheets }
+import ./tutor { Consultation }
 
 pub view Reading(desk: Desk) {
   // The copies are covered in a recess, since the clock has stopped.
@@ -18,14 +19,19 @@ pub view Reading(desk: Desk) {
 }
 
 pub view ReadingExercise(exercise: Exercise) {
-  <main tabindex="-1" autofocus>
-    <Copies desk={exercise.desk} on.toggle={game.toggle_in_exercise(value.1)}/>
+  <main class="exercise" tabindex="-1" autofocus>
+    <Copies
+      desk={exercise.desk}
+      hint={exercise.hint()}
+      on.toggle={game.toggle_in_exercise(value.1)}
+    />
+    <Consultation exercise={exercise}/>
   </main>
   <HandIn mark_count={exercise.desk.mark_count()} on.hand_in={game.hand_in_exercise()}/>
 }
 
 // `on.toggle` gets the passage and the mark.
-view Copies(desk: Desk, on.toggle: (Size, Mark)) {
+view Copies(desk: Desk, hint: Run? = none, on.toggle: (Size, Mark)) {
   <Sheets passage_count={desk.draft.passages.size}>
     view passage(index, side) {
       <Markable
@@ -34,6 +40,7 @@ view Copies(desk: Desk, on.toggle: (Size, Mark)) {
         article={desk.draft.passages[index].article}
         side={side}
         marks={desk.marks[index]}
+        hint={hint}
         on.toggle={on.toggle((index, value))}
       />
     }

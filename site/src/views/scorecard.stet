@@ -72,6 +72,7 @@ pub view ExerciseCard(exercise: Exercise, children: view()) {
         <div><dt>"Kind"</dt><dd>{seen.kind.label}</dd></div>
         <div><dt>"Position"</dt><dd>"{seen.zone.label} of the line"</dd></div>
       }
+      if exercise.was_tutor_asked { <div><dt>"Tutor"</dt><dd>"Asked"</dd></div> }
       <div class="total"><dt>"This exercise"</dt><dd>{grade_text(exercise.earned())}</dd></div>
     </dl>
     children()

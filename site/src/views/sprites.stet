@@ -76,3 +76,33 @@ pub view Whale() {
 pub view Cloud() {
   <path d="M-42 0a12 12 0 0 1 10-19 17 17 0 0 1 31-7 14 14 0 0 1 23 7A11 11 0 0 1 36 0z"/>
 }
+
+// The tutor, from the chest up, with some homework in his mouth.
+pub view Tutor() {
+  <path d="M-38 0q1-36 27-43h22q26 7 27 43z" fill="#2a2638"/>
+  <path d="M-13-43l-9 43h7l8-40zM13-43l9 43h-7L7-40z" fill="#b3261e"/>
+  <path d="M-11-52h22l-3 26L0-16l-8-10z" fill="#e9dfc8"/>
+  <path
+    d="M-11-86q-22-14-25 3M11-86q22-14 25 3"
+    fill="none"
+    stroke="#8a6d4b"
+    stroke-width="5"
+    stroke-linecap="round"
+  />
+  <path d="M-14-79q-16-1-22 12 15 3 23-5zM14-79q16-1 22 12-15 3-23-5z" fill="#e9dfc8"/>
+  <path d="M-6-45H6q1 14-6 23-7-9-6-23z" fill="#fffaf0"/>
+  <path d="M-16-86h32q3 18-6 38-10 8-20 0-9-20-6-38z" fill="#fffaf0"/>
+  <path d="M4-49l19-3 3 13-15 3-1-5-4-1z" fill="#f7e1a0"/>
+  <path d="M13-47l8-1.4M14-43l8-1.4" stroke="#6a604f" stroke-width="0.8"/>
+  <path d="M-4-57h8l-4 4z" fill="#b9806f"/>
+  <path d="M0-53v3M-6-49q6 2 12 0" fill="none" stroke="#4b3a2a" stroke-linecap="round"/>
+  <path d="M-11-71h6v2.4h-6zM5-71h6v2.4H5z" fill="#231f1a"/>
+  <g fill="none" stroke="#8a5a00" stroke-width="1.4">
+    <circle cx="-8" cy="-69" r="6.2"/><circle cx="8" cy="-69" r="6.2"/>
+    <path d="M-2-70h4M-13-79l8 1M13-81l-8 2"/>
+  </g>
+  <path d="M-15-95h30v11q-15-4-30 0z" fill="#3b3650"/>
+  <path d="M0-106l31 9-31 8-31-8z" fill="#2a2638"/>
+  <path d="M0-98l22 3v9" fill="none" stroke="#e6bd63" stroke-width="1.3"/>
+  <path d="M22-88l3 9h-6z" fill="#e6bd63"/>
+}
