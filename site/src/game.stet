@@ -7,6 +7,7 @@ import ./rules/career { Bests }
 import ./rules/dossier { Dossier }
 import ./rules/lesson { Lesson }
 import ./rules/marking { Mark }
+import ./rules/report_card { ReportCard }
 import ./rules/subject { Subject }
 import ./rules/summit { Pace, Summit }
 import ./rules/typeset { Paper }
@@ -34,11 +35,13 @@ var charged_until = Clock.monotonic()
 live saved_dossier = storage.slot("dossier", Dossier {})
 live saved_bests = storage.slot("bests", Bests {})
 live saved_pace = storage.slot("pace", Pace.brisk)
+live saved_card = storage.slot("report_card", ReportCard {})
 live other_tabs = storage.watch(business_key, on.outside_change: _ = catch_up())
 
 pub live dossier = @saved_dossier.value
 pub live bests = @saved_bests.value
 pub live pace = @saved_pace.value
+pub live card = @saved_card.value
 pub live is_reading = @business is :summit(summit) and summit.stage is :reading(_)
 pub live is_in_exercise = @business is :lesson(lesson) and lesson.stage is :reading(_)
 live is_clock_running = @is_reading and not @is_in_recess
@@ -149,7 +152,18 @@ pub fn toggle_in_exercise(mark: Mark) { study(lesson => lesson.toggle(mark)) }
 
 pub fn ask_tutor() { study(lesson => lesson.ask_tutor()) }
 
-pub fn hand_in_exercise() { study(lesson => _ = lesson.hand_in()) }
+pub fn hand_in_exercise() {
+  act(() => {
+    was_last = if edit @business is :lesson(lesson) { lesson.hand_in() } else { return }
+    if was_last and @business is :lesson(lesson) { record_grade(lesson) }
+  })
+}
+
+// As with a draft, the unjudged exercise goes first, so that it's never saved beside its grade.
+fn record_grade(finished: Lesson) {
+  store(none)
+  @saved_card.change(it => it.record(finished))
+}
 
 pub fn advance_lesson() { study(lesson => lesson.advance(paper_for_window())) }
 
@@ -206,13 +220,17 @@ fn save() {
   if @saved_text != text { return }
 
   // Whatever the browser refused earlier is tried again, or a reload would bring back a draft's
-  // points without its sightings.
+  // points without its sightings, or a finished lesson without its grade.
   if @saved_dossier.has_failed {
     @saved_dossier.change(_ => {})
   }
 
   if @saved_bests.has_failed {
     @saved_bests.change(_ => {})
+  }
+
+  if @saved_card.has_failed {
+    @saved_card.change(_ => {})
   }
 }
 

@@ -47,3 +47,24 @@ pub fn records(tab: BrowserTab) -> List<Text?> {
 pub fn lit(tab: BrowserTab, side: Str) -> List<Text> {
   tab.texts(css(".sheet.{side} .word:not(.dimmed)"))
 }
+
+// The figures on the report card that's showing.
+pub fn card(tab: BrowserTab) -> List<Text> {
+  expect tab.is_visible("Report card")
+  tab.texts(css(".report-card .figure"))
+}
+
+// Plays a lesson to its last screen, for a grade of this many halves.
+pub fn earn(tab: BrowserTab, halves: Int) {
+  get_right(tab, halves / 2)
+  for index in halves / 2..10 {
+    if 2 * index < halves {
+      tab.click("Ask the tutor")
+      mark_all(tab, "left")
+    } else {
+      player.raise_false_alarm(tab)
+    }
+
+    _ = finish(tab)
+  }
+}

@@ -2,6 +2,7 @@
 import ../game
 import ../rules/lesson { Lesson, exercise_count }
 import ./figures { grade_text }
+import ./grades { Grades }
 
 pub view Dismissal(lesson: Lesson) {
   <main>
@@ -17,5 +18,6 @@ pub view Dismissal(lesson: Lesson) {
         <button on.click={game.walk_out()}>"First screen"</button>
       </div>
     </section>
+    <Grades subject={lesson.subject}/>
   </main>
 }

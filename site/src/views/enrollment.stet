@@ -4,6 +4,7 @@ import ../game
 import ../rules/slips { Kind }
 import ../rules/subject
 import ../rules/typeset { Zone }
+import ./grades { Grades }
 
 table example_of(kind: Kind) -> Str {
   :comma          => "eat, Sir → eat Sir"
@@ -34,6 +35,7 @@ pub view Enrollment() {
         </button>
       </div>
     </div>
+    <Grades subject={@chosen}/>
   </main>
 }
 
