@@ -167,6 +167,21 @@ fn record_grade(finished: Lesson) {
 
 pub fn advance_lesson() { study(lesson => lesson.advance(paper_for_window())) }
 
+// A tab that's out of date catches up instead of asking.
+pub fn ask_to_leave() { act(() => leave_if_sure()) }
+
+action leave_if_sure() {
+  skip if running
+
+  is_sure = await dialog.confirm(
+    "Leave the lesson?",
+    detail: "It won't be graded, and the tutor will eat your exercises.",
+    accept: "Leave it",
+    is_destructive: true,
+  )
+  if is_sure { walk_out() }
+}
+
 fn study(change: fn(edit Lesson)) {
   act(() => {
     if edit @business is :lesson(lesson) { change(edit lesson) }
@@ -189,6 +204,7 @@ fn catch_up() -> Bool {
   @saved_text = text
   @is_in_recess = @is_reading
   abandon_if_sure.stop()
+  leave_if_sure.stop()
   true
 }
 

@@ -63,6 +63,7 @@ h1 {
   h1 { font-size: 0.95rem; }
   .points { font-size: 0.7rem; line-height: 1.1; text-align: center; }
   .points b { display: block; font-size: 1.1rem; }
-  .countdown svg { display: none; }
+  .countdown svg, .leave span { display: none; }
+  .leave { padding-inline: 0.6rem; }
   .countdown [role="timer"] { font-size: 1.45rem; }
 }

@@ -66,6 +66,11 @@ pub view LessonBar(lesson: Lesson) {
       </p>
     </div>
     <p class="points"><b>{grade_text(lesson.grade())}</b> " earned"</p>
+    if not lesson.is_complete() {
+      <button class="chalk leave" aria-label="Leave the lesson" on.click={game.ask_to_leave()}>
+        <Icon name={icons.door_open}/> <span>"Leave"</span>
+      </button>
+    }
   </header>
 }
 
