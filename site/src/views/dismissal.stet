@@ -1,23 +1,116 @@
-// The last screen of a lesson.
+// The last screen of a lesson: the grade, the tutor's remark and how each exercise went.
+import fields
+import extra/data_table
 import ../game
+import ../rules/exercise { Exercise, Halves }
 import ../rules/lesson { Lesson, exercise_count }
 import ./figures { grade_text }
 import ./grades { Grades }
+import ./tutor { Portrait }
+
+table remark_on(grade: Halves) -> Str {
+  20      => "Flawless. I shall have it framed, and then I shall eat the frame."
+  17..=19 => "Very nearly perfect. I had to read it twice to find something to chew on."
+  14..=16 => "Sound work. I would trust you with a small treaty, or a large menu."
+  10..=13 => "You see about as much as you miss, which is how most ambassadors begin."
+  5..=9   => "Your eyes were open, and I have put that in your report."
+  1..=4   => "I once taught a haddock. I find that I think of him more and more."
+  else    => "Nothing at all. It takes a kind of gift, and the Ministry will be in touch."
+}
 
 pub view Dismissal(lesson: Lesson) {
+  live incidents = lesson.incidents()
+
   <main>
     <section class="paper result">
-      <h2 class="grade" tabindex="-1" autofocus>
-        "{grade_text(lesson.grade())} out of {exercise_count}"
-      </h2>
-      <div class="stack">
-        <button class="seal" on.click={game.begin_lesson(lesson.subject)}>
-          "Same subject again"
-        </button>
-        <button on.click={game.go_to_school()}>"Another subject"</button>
-        <button on.click={game.walk_out()}>"First screen"</button>
+      <div class="verdict">
+        <div>
+          <p class="preamble">"Class is dismissed. Your grade is"</p>
+          <h2 class="grade" tabindex="-1" autofocus>
+            "{grade_text(lesson.grade())} " <small>"out of {exercise_count}"</small>
+          </h2>
+        </div>
+        <figure>
+          <Portrait/>
+          <div>
+            <blockquote>"“{remark_on(lesson.grade())}”"</blockquote>
+            <figcaption>"The tutor"</figcaption>
+          </div>
+        </figure>
+        <div class="stack">
+          <button class="seal" on.click={game.begin_lesson(lesson.subject)}>
+            "Same subject again"
+          </button>
+          <button on.click={game.go_to_school()}>"Another subject"</button>
+          <button on.click={game.walk_out()}>"First screen"</button>
+        </div>
       </div>
     </section>
-    <Grades subject={lesson.subject}/>
+    <div class="stack">
+      <Grades subject={lesson.subject}/>
+      if not @incidents.is_empty() {
+        <section class="paper stack">
+          <h2>"You caused {@incidents.size.with_noun("incident", "incidents")}"</h2>
+          <ul class="headlines">
+            for i, incident in @incidents key i { <li>{incident.report.headline}</li> }
+          </ul>
+        </section>
+      }
+    </div>
+    <section class="paper stack">
+      <h2>"How each exercise went"</h2>
+      <Register exercises={lesson.handed_in}/>
+    </section>
   </main>
+}
+
+pub data Line { number: Int, outcome: Text, slip: Text, halves: Int }
+pub Line is fields.Fields
+
+fn line_for(number: Int, exercise: Exercise) -> Line {
+  article = exercise.passage().article
+  slip = article.alterations.first().map(it => it.slip.describe(article.agreed[it.place]))
+  Line {
+    number,
+    outcome: outcome_of(exercise),
+    slip: slip else "The copies agreed",
+    halves: exercise.earned(),
+  }
+}
+
+fn outcome_of(exercise: Exercise) -> Text {
+  score = exercise.verdict().score
+  var parts = List<Text>()
+  if score.caught > 0 { parts.push("Caught") }
+  if score.missed > 0 { parts.push("Missed") }
+  if score.were_copies_alike() and score.is_flawless() { parts.push("Rightly signed") }
+  if score.false_alarms > 0 {
+    parts.push(score.false_alarms.with_noun("false alarm", "false alarms"))
+  }
+
+  if exercise.was_tutor_asked { parts.push("tutor asked") }
+  parts.join(", ")
+}
+
+view Register(exercises: List<Exercise>) {
+  live rows = List.filled_by(exercises.size, i => line_for(i + 1, exercises[i]))
+  live columns = [
+    data_table.column("number", "No.", sortable: false),
+    data_table.column("outcome", "Outcome", sortable: false),
+    data_table.column("halves", "Earned", sortable: false, numeric: true),
+  ]
+  live table = data_table.table(@rows, row => "{row.number}", @columns)
+
+  <data_table.Table table={@table} label="How each exercise went" cards={false}>
+    view cell(row, field) {
+      match field {
+        "number" => "{row.number}"
+        "outcome" => {
+          <b class="outcome halves-{row.halves}">{row.outcome}</b>
+          <span class="slip">{row.slip}</span>
+        }
+        else => <b class="earned halves-{row.halves}">{grade_text(row.halves)}</b>
+      }
+    }
+  </data_table.Table>
 }
