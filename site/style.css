@@ -127,6 +127,13 @@ button.chalk:focus-visible, button.seal.brass:focus-visible {
   color: var(--ink);
 }
 
+.postcard {
+  grid-column: 1 / -1;
+  padding: 0.45rem;
+  background: var(--paper);
+  box-shadow: var(--lift);
+}
+
 /* A heading that takes the focus when its screen appears isn't a control, so it has no ring. */
 [tabindex="-1"]:is(h1, h2, main):focus-visible { outline: none; }
 

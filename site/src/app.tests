@@ -1,5 +1,6 @@
 import test_tabs { BrowserTab, css, open_blank_tab }
 import ./player { differences, open_summit, submit, skip_to, word_at, words }
+import ./pupil
 import ./rules/article { Article, Side }
 import ./rules/typeset { Paper }
 
@@ -56,6 +57,30 @@ test "every screen fits the window, and no line runs off its sheet" {
   }
 
   expect not tab.overflows_horizontally(css("html"))
+  card = tab.bounding_box(css(".paper:has(table)"))
+  table = tab.bounding_box(css("table"))
+  expect table.x + table.width <= card.x + card.width
+}
+
+test "every screen at night school fits the window, and starts at the top" {
+  set_time_limit(3m)
+
+  tab = open_sized(each(360, 768, 1280), 600)
+  pupil.pick(tab, "Changed commas", "Middle")
+  expect not tab.overflows_horizontally(css("html"))
+  tab.click("Begin the lesson")
+  for _ in 0..10 {
+    expect tab.bounding_box(css("main")).y > 0.0
+    tab.click("Ask the tutor")
+    expect_fit(tab)
+    submit(tab)
+    expect_fit(tab)
+    beads = tab.bounding_box(css(".beads i:last-child"))
+    expect beads.x + beads.width <= tab.bounding_box(css(".points")).x
+    tab.click("Carry on")
+  }
+
+  expect tab.bounding_box(css("main")).y > 0.0 and not tab.overflows_horizontally(css("html"))
   card = tab.bounding_box(css(".paper:has(table)"))
   table = tab.bounding_box(css("table"))
   expect table.x + table.width <= card.x + card.width
@@ -128,4 +153,9 @@ test "a double click that opens a draft doesn't sign it too" {
 test "clicking at random breaks nothing" {
   set_time_limit(2m)
   open_summit().run_random_steps(80)
+}
+
+test "clicking at random in a lesson breaks nothing" {
+  set_time_limit(2m)
+  pupil.open_lesson().run_random_steps(80)
 }

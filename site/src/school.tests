@@ -169,3 +169,13 @@ test "the last screen offers the same subject, another subject or the first scre
   expect tab.texts(css("h1")) == [heading]
   expect tab.is_visible("Exercise 1 of 10") == (button == "Same subject again")
 }
+
+test "the blackboard has an example of the kind that's picked, and then a stroke for each exercise" {
+  tab = open_tab("/")
+  pick(tab, "Dropped letters", "Anywhere")
+  expect tab.texts(css(".chalked text"))
+    == ["The navy guards the coast.", "The navy guards the coat."]
+  tab.click("Begin the lesson")
+  pupil.earn(tab, 13)
+  expect [2, 1, 0].map(halves => tab.count(css(".chalked .stroke-{halves}"))) == [6, 1, 3]
+}

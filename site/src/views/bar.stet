@@ -78,7 +78,7 @@ pub view LessonBar(lesson: Lesson) {
 view LessonProgress(lesson: Lesson) {
   <span class="beads" aria-hidden="true">
     for index in 0..exercise_count {
-      match lesson.handed_in.get(index).map(it => it.earned()) {
+      match lesson.handed_in.get(index)?.earned() {
         some(0) => <i class="troubled"></i>
         some(1) => <i class="helped"></i>
         some(_) => <i class="settled"></i>

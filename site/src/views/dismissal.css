@@ -11,6 +11,10 @@ h2 { font-size: 1.25rem; }
 
 .result { grid-column: 1 / -1; padding: 0.6rem; }
 
+.stroke { fill: none; stroke: var(--chalk); stroke-linecap: round; stroke-linejoin: round; stroke-width: 3.5; }
+.stroke-1 { stroke: var(--brass); }
+.stroke-0 { stroke: #ff8f7d; }
+
 .verdict {
   display: flex;
   flex-wrap: wrap;
@@ -46,10 +50,10 @@ blockquote {
 }
 
 .paper :global(table) { --row-background: var(--paper); }
+.paper :global(th) { background: var(--paper); }
 
 .paper :global(:is(th, td)) {
   padding: 0.25rem;
-  background: var(--paper);
   font-size: 0.9rem;
   white-space: normal;
 }

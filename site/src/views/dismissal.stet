@@ -4,6 +4,7 @@ import extra/data_table
 import ../game
 import ../rules/exercise { Exercise, Halves }
 import ../rules/lesson { Lesson, exercise_count }
+import ./classroom { Classroom }
 import ./figures { grade_text }
 import ./grades { Grades }
 import ./tutor { Portrait }
@@ -12,7 +13,7 @@ table remark_on(grade: Halves) -> Str {
   20      => "Flawless. I shall have it framed, and then I shall eat the frame."
   17..=19 => "Very nearly perfect. I had to read it twice to find something to chew on."
   14..=16 => "Sound work. I would trust you with a small treaty, or a large menu."
-  10..=13 => "You see about as much as you miss, which is how most ambassadors begin."
+  10..=13 => "Passable. Ambassadors have got by on less, though not the ones who came home."
   5..=9   => "Your eyes were open, and I have put that in your report."
   1..=4   => "I once taught a haddock. I find that I think of him more and more."
   else    => "Nothing at all. It takes a kind of gift, and the Ministry will be in touch."
@@ -23,6 +24,7 @@ pub view Dismissal(lesson: Lesson) {
 
   <main>
     <section class="paper result">
+      <Classroom><Tally lesson={lesson}/></Classroom>
       <div class="verdict">
         <div>
           <p class="preamble">"Class is dismissed. Your grade is"</p>
@@ -62,6 +64,23 @@ pub view Dismissal(lesson: Lesson) {
       <Register exercises={lesson.handed_in}/>
     </section>
   </main>
+}
+
+// On the blackboard, each exercise gets a tick, half a tick or a cross.
+table stroke_for(earned: Halves) -> Str {
+  0    => "M-10-11l20 22M10-11l-20 22"
+  1    => "M-13 1l9 11 8-13"
+  else => "M-13 1l9 11 18-26"
+}
+
+view Tally(lesson: Lesson) {
+  for i, exercise in lesson.handed_in key i {
+    <path
+      class="stroke stroke-{exercise.earned()}"
+      transform="translate({i % 5 * 56 - 112} {i / 5 * 46 - 22})"
+      d={stroke_for(exercise.earned())}
+    />
+  }
 }
 
 pub data Line { number: Int, outcome: Text, slip: Text, halves: Int }

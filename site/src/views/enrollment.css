@@ -1,7 +1,7 @@
 main { display: grid; grid-template-columns: 1.25fr 1fr; gap: 0.8rem 3rem; align-content: start; }
 
 .pitch, .subject { grid-column: 1; }
-main > :global(.report-card) { grid-column: 2; grid-row: 1 / span 2; align-self: center; }
+main > :global(.report-card) { grid-column: 2; grid-row: 2 / span 2; align-self: center; }
 h1 { margin-bottom: 0.2rem; font-size: clamp(2.1rem, 4vw, 2.8rem); line-height: 1.1; }
 
 .subject { display: grid; gap: 0.8rem; align-content: start; }

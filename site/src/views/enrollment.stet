@@ -4,6 +4,7 @@ import ../game
 import ../rules/slips { Kind }
 import ../rules/subject
 import ../rules/typeset { Zone }
+import ./classroom { Classroom }
 import ./grades { Grades }
 
 table example_of(kind: Kind) -> Str {
@@ -14,10 +15,24 @@ table example_of(kind: Kind) -> Str {
   :dropped_word   => "do not → do"
 }
 
+// The blackboard has a sentence, and what becomes of it.
+table chalked_for(kind: Kind?) -> (Str, Str) {
+  none                  => ("I must read every word.", "Even the dull ones.")
+  some(:comma)          => ("It is time to eat, children.", "It is time to eat children.")
+  some(:doubled_word)   => ("I must not eat the", "the homework.")
+  some(:swapped_digits) => ("I owe the goat 19 crowns.", "I owe the goat 91 crowns.")
+  some(:dropped_letter) => ("The navy guards the coast.", "The navy guards the coat.")
+  some(:dropped_word)   => ("I must not sink the ferry.", "I must sink the ferry.")
+}
+
 pub view Enrollment() {
   var chosen = subject.suggested_by(game.dossier)
 
   <main>
+    <div class="postcard">
+      (above, below) = chalked_for(@chosen.kind)
+      <Classroom><text y="-10">{above}</text><text y="24">{below}</text></Classroom>
+    </div>
     <div class="pitch">
       <h1 tabindex="-1" autofocus>"Night school"</h1>
       <p>

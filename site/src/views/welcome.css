@@ -1,12 +1,5 @@
 main { display: grid; grid-template-columns: 1.1fr 1fr; gap: 1rem 3rem; align-content: start; }
 
-.postcard {
-  grid-column: 1 / -1;
-  padding: 0.45rem;
-  background: var(--paper);
-  box-shadow: var(--lift);
-}
-
 h1 {
   margin-bottom: 0.4rem;
   font-size: clamp(2.1rem, 5vw, 3.7rem);
@@ -36,10 +29,13 @@ dl div { display: block; }
 dt { color: var(--brass); font-size: 1.05rem; font-weight: 700; }
 dd { color: var(--chalk-faded); font-size: 0.95rem; }
 
+@media (width < 1100px) {
+  .start .seal { flex-basis: 100%; }
+  .start .row > :global(.chalk) { flex: 1; }
+}
+
 @media (width < 760px) {
   main { grid-template-columns: minmax(0, 1fr); }
   main > :global(.specimen) { grid-area: auto; }
   .pitch p { font-size: 1rem; }
-  .start .seal { flex-basis: 100%; }
-  .start .row > :global(.chalk) { flex: 1; }
 }
