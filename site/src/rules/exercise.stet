@@ -57,6 +57,21 @@ pub fn Exercise.new(
   Exercise { desk: Desk(Draft { paper, passages: [passage] }, unspent_ms), run_start }
 }
 
+// The same luck gives the same words and the same run, whether or not the pair is to be clean.
+pub proof fn the_hint_tells_nothing(aim: Aim, unused: [Clause], paper: Paper, rng: Rng) {
+  claim if set_with(aim, true, unused, paper, rng) returns clean {
+    if set_with(aim, false, unused, paper, rng) returns altered {
+      clean.run_start == altered.run_start
+        and clean.passage().article.agreed == altered.passage().article.agreed
+    }
+  }
+}
+
+fn set_with(aim: Aim, is_clean: Bool, unused: [Clause], paper: Paper, rng: Rng) -> Exercise {
+  var luck = copy rng
+  Exercise(aim, is_clean, unused, paper, edit luck)
+}
+
 // A passage before and after an alteration at this place.
 data Room { clean: Passage, altered: Passage, place: Size }
 
@@ -65,6 +80,8 @@ const most_rounds = 100
 
 // Takes the first clause that has room for just what's aimed at. It never settles for less.
 fn find_room(aim: Aim, unused: [Clause], paper: Paper, edit rng: Rng) -> Room {
+  claim result.altered.article.agreed == result.clean.article.agreed
+
   for _ in 0..most_rounds {
     for clause in unused {
       if room_in(draft.write_out(clause, edit rng), aim, paper, edit rng) is some(room) {
@@ -107,10 +124,15 @@ fn draw_run(place: Size, word_count: Size, edit rng: Rng) -> Size {
   rng.between(max(place + 2 - run_length, 0), min(place - 1, word_count - run_length))
 }
 
-pub spec fn Exercise.follows(self, aim: Aim, is_clean: Bool) -> Bool {
+pub fn Exercise.follows(self, aim: Aim, is_clean: Bool) -> Bool {
   article = @passage().article
-  article.alterations.is_empty() == is_clean
-    and article.alterations.all(it => aim.is_met_by(it, article, @desk.draft.paper))
+  alteration = article.alterations.first() else return is_clean
+  not is_clean and aim.is_met_by(alteration, article, @desk.draft.paper)
+}
+
+pub fn Exercise.has_straddler(self) -> Bool {
+  article = @passage().article
+  article.alterations.first() is some(it) and straddles(it, article, @desk.draft.paper)
 }
 
 pub spec fn Exercise.is_untouched(self) -> Bool {

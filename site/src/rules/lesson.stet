@@ -1,6 +1,7 @@
 // A lesson at night school: ten exercises, each of which is read, handed in and reviewed.
 import json { Json }
 import random { Rng }
+import ./article
 import ./dossier { Dossier }
 import ./drafting
 import ./exercise { Aim, Exercise, Halves }
@@ -13,7 +14,7 @@ pub const exercise_count = 10
 const least_straddlers = 3
 
 // What's planned for one exercise.
-data Task { aim: Aim, is_clean: Bool }
+pub data Task { aim: Aim, is_clean: Bool }
 
 pub type Stage = reading(Exercise) | reviewing | over
 
@@ -28,7 +29,6 @@ pub type Lesson {
 }
   claim is_fair_plan(@plan, @subject)
   claim every i, it in @handed_in { follows_plan(it, i, @plan) }
-  // allow(slow-guard): A lesson has ten exercises at most.
   claim every i, it in @handed_in { has_new_clause(it, @handed_in[..i]) }
   claim match @stage {
     :reading(current) =>
@@ -37,9 +37,50 @@ pub type Lesson {
     :over => @handed_in.size == 10
   }
 
-pub Lesson is Json
+pub data SavedLesson {
+  seed: Int,
+  subject: Subject,
+  stage: Stage,
+  handed_in: List<Exercise>,
+  plan: List<Task>,
+  rng: Rng,
+}
 
-spec fn is_fair_plan(plan: [Task], subject: Subject) -> Bool {
+pub SavedLesson is Json
+
+// A reader may only test claims that are proved not to panic, and measuring a line isn't. So a
+// saved lesson is tested here.
+pub Lesson is StandIn {
+  fn stand_in(self) -> SavedLesson {
+    SavedLesson {
+      seed: @seed,
+      subject: @subject,
+      stage: @stage,
+      handed_in: @handed_in,
+      plan: @plan,
+      rng: @rng,
+    }
+  }
+
+  fn from_stand_in(take saved: SavedLesson) -> Lesson? {
+    SavedLesson { seed, subject, stage, handed_in, plan, rng } = take saved
+    if not is_fair_plan(plan, subject) { return none }
+    for i, it in handed_in {
+      if not follows_plan(it, i, plan) or not has_new_clause(it, handed_in[..i]) { return none }
+    }
+
+    is_in_step = match stage {
+      :reading(current) =>
+        follows_plan(current, handed_in.size, plan) and has_new_clause(current, handed_in)
+      :reviewing => true
+      :over => handed_in.size == exercise_count
+    }
+
+    if is_in_step { Lesson { seed, subject, stage, handed_in, plan, rng } } else { none }
+  }
+}
+
+fn is_fair_plan(plan: [Task], subject: Subject) -> Bool {
   plan.size == 10
     and 2 <= plan.count(it => it.is_clean) <= 4
     and plan.all(it => subject.covers(it.aim.kind, it.aim.zone))
@@ -47,12 +88,58 @@ spec fn is_fair_plan(plan: [Task], subject: Subject) -> Bool {
       or plan.count(it => it.aim.must_straddle and not it.is_clean) >= 3)
 }
 
-spec fn follows_plan(set: Exercise, index: Int, plan: [Task]) -> Bool {
+fn follows_plan(set: Exercise, index: Int, plan: [Task]) -> Bool {
   0 <= index < plan.size and set.follows(plan[index].aim, plan[index].is_clean)
 }
 
-spec fn has_new_clause(set: Exercise, earlier: [Exercise]) -> Bool {
+fn has_new_clause(set: Exercise, earlier: [Exercise]) -> Bool {
   earlier.all(it => it.passage().clause != set.passage().clause)
+}
+
+// Every exercise that the pupil has seen, whether it's on the desk or has been handed in.
+spec fn Lesson.has_set(self, set: Exercise) -> Bool {
+  @handed_in.has(set) or (@stage is :reading(current) and current == set)
+}
+
+// An exercise's copies either agree, or differ by one recorded alteration, which fits the subject.
+pub proof fn an_exercise_fits_its_subject(lesson: Lesson, set: Exercise) {
+  require lesson.has_set(set)
+
+  spec text = set.passage().article
+  claim text.alterations.size <= 1
+  claim (text.text_from(:left, 0) == text.text_from(:right, 0)) == text.alterations.is_empty()
+  claim every it in text.alterations {
+    lesson.subject.covers(it.slip.kind(), set.desk.draft.paper.zone(text, it.side, it.place))
+  }
+
+  article.copies_agree_just_if_unaltered(text, 0)
+}
+
+// These count the exercises that were really set, and not the plan.
+pub proof fn a_finished_lesson_was_fair(lesson: Lesson) {
+  require lesson.is_complete()
+  claim 2 <= lesson.handed_in.count(it => it.passage().article.alterations.is_empty()) <= 4
+  claim if lesson.subject == Subject { kind: :doubled_word, zone: :end } {
+    lesson.handed_in.count(it => it.has_straddler()) >= 3
+  }
+
+  counts_are_as_planned(lesson.handed_in, lesson.plan, 10)
+}
+
+// By induction on how many exercises are counted.
+proof fn counts_are_as_planned(sets: [Exercise], plan: [Task], count: Size) {
+  require count <= sets.size == plan.size
+  require every i, it in sets { follows_plan(it, i, plan) }
+  claim sets[..count].count(it => it.passage().article.alterations.is_empty())
+    == plan[..count].count(it => it.is_clean)
+  claim sets[..count].count(it => it.has_straddler())
+    >= plan[..count].count(it => it.aim.must_straddle and not it.is_clean)
+  decreases count
+
+  if count > 0 {
+    counts_are_as_planned(sets, plan, count - 1)
+    prove follows_plan(sets[count - 1], count - 1, plan)
+  }
 }
 
 pub fn Lesson.new(seed: Int, subject: Subject, paper: Paper, dossier: Dossier) -> Lesson {
@@ -74,6 +161,12 @@ fn plan_tasks(subject: Subject, dossier: Dossier, edit rng: Rng) -> List<Task> {
   has_straddlers = subject == Subject { kind: :doubled_word, zone: :end }
   var plan = List<Task>()
   for i in 0..exercise_count {
+    invariant plan.size == i and plan.all(it => subject.covers(it.aim.kind, it.aim.zone))
+    invariant plan.count(it => it.is_clean) == max(i - altered_count, 0)
+    invariant if has_straddlers {
+      plan.count(it => it.aim.must_straddle and not it.is_clean) == min(i, least_straddlers)
+    }
+
     kind = subject.kind else dossier.draw_kind(edit rng)
     zone = subject.zone else dossier.draw_zone(edit rng)
     is_clean = i >= altered_count
@@ -119,11 +212,30 @@ spec fn Lesson.is_same_course_as(self, other: Lesson) -> Bool {
 pub fn Lesson.toggle(edit self, mark: Mark) {
   claim @is_same_course_as(old self) and @handed_in == old @handed_in
 
+  // Marking never takes back a hint, or changes the words.
+  claim if old @stage is :reading(before) {
+    @stage is :reading(after)
+      and after.hint() == before.hint()
+      and after.desk.draft == before.desk.draft
+  } else {
+    @stage == old @stage
+  }
+
   if edit @stage is :reading(current) { current.toggle(mark) }
 }
 
 pub fn Lesson.ask_tutor(edit self) {
   claim @is_same_course_as(old self) and @handed_in == old @handed_in
+
+  // The marks stay, and asking again gives the same run.
+  claim if old @stage is :reading(before) {
+    @stage is :reading(after)
+      and after.was_tutor_asked
+      and after.run_start == before.run_start
+      and after.desk == before.desk
+  } else {
+    @stage == old @stage
+  }
 
   if edit @stage is :reading(current) { current.ask_tutor() }
 }

@@ -46,12 +46,7 @@ test "a lesson keeps to its subject if the paper changes" (
 
 test "three doubled words at the end of a line straddle a break" (seed: u32, papers: [Paper; 10]) {
   lesson = signed_unread(seed, Subject { kind: :doubled_word, zone: :end }, papers)
-  straddlers = lesson.handed_in.count(set => {
-    article = set.passage().article
-    article.alterations.any(it => exercise.straddles(it, article, set.desk.draft.paper))
-  })
-
-  expect straddlers >= 3
+  expect lesson.handed_in.count(it => it.has_straddler()) >= 3
 }
 
 fn plans(subject: Subject, dossier: Dossier) -> List<List<Task>> {

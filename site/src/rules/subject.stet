@@ -12,7 +12,7 @@ pub fn suggested_by(dossier: Dossier) -> Subject {
   Subject { kind: dossier.weakest_kind(), zone: dossier.weakest_zone() }
 }
 
-pub spec fn Subject.covers(self, kind: Kind, zone: Zone) -> Bool {
+pub fn Subject.covers(self, kind: Kind, zone: Zone) -> Bool {
   (@kind is none or @kind == kind) and (@zone is none or @zone == zone)
 }
 
