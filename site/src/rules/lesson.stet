@@ -136,10 +136,7 @@ proof fn counts_are_as_planned(sets: [Exercise], plan: [Task], count: Size) {
     >= plan[..count].count(it => it.aim.must_straddle and not it.is_clean)
   decreases count
 
-  if count > 0 {
-    counts_are_as_planned(sets, plan, count - 1)
-    prove follows_plan(sets[count - 1], count - 1, plan)
-  }
+  if count > 0 { counts_are_as_planned(sets, plan, count - 1) }
 }
 
 pub fn Lesson.new(seed: Int, subject: Subject, paper: Paper, dossier: Dossier) -> Lesson {
