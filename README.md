@@ -9,6 +9,7 @@ Whatever you miss comes back as an incident in the evening paper, and the typist
 - **Keys:** Tab goes from article to article, the arrows go from word to word, Space marks,
   Ctrl or ⌘ with Enter hands in, and P pauses.
 - **Your dossier** charts the kinds of slip that you miss, and where on the line you miss them.
+- **Night school** lets you practice on just those, with no clock, and keeps a report card.
 
 It's written in Stet, whose pages are experimental, and has only been tried in Chromium.
 
@@ -67,6 +68,9 @@ It's reached from the first screen and the closing screen.
   There's one lesson or one summit at a time, which every tab shows, and no reload or second tab
   gains a second try or a free hint. Leaving before the tenth exercise is in asks first, records no
   grade and goes to the first screen. Once the last screen has been reached, a reload shows the first.
+  A saved lesson that can't be read is dropped, and the dossier, best scores and card are unharmed.
+- As with a draft, an exercise keeps the paper that it was set on, and the next is set for the
+  window as it is then.
 
 ## Where the brief was open
 
@@ -95,6 +99,12 @@ It's reached from the first screen and the closing screen.
 | Later drafts favor what you overlook | Handing in gives one sighting of each alteration, with its kind, its position and whether it was missed. In a dossier of up to 60, a miss in place of a catch raises the weights of its kind and position, and no others. What's always missed weighs at least twice what never is, and no weight is zero. Kinds and positions are raffled with as many tickets as their weights. | Working out which third of a line a word is in. That the sightings are saved, that the saved dossier reaches the typists, that they plant what they drew, and that the drafts that are dealt really lean its way. |
 | You're told what you overlook | The kind and the position that are named as weak have been missed, and have better odds than the average. If there's any such, the one with the best odds is named. | That the page puts them into words, and says "no weakness" just if the dossier has no miss. |
 | Each miss comes back as an incident | There's exactly one incident for each miss, with its article and topic, and none for anything else. | What the stories say, their order, that each of them can happen, and the paper and the strait that show them. |
+| An exercise fits its subject | Its copies agree, or differ by exactly one recorded alteration, of the chosen kind and in the chosen position on its paper. That goes for one that's read back from storage too, by checks on every read. Setting one always ends, and panics if no clause has room, which is checked on every call. | Working out which third of a line a word is in. That every subject has room on both papers, so that it never panics. That what's left open follows the dossier's odds, and that alterations fall in both copies. That the page passes on the subject that was picked. |
+| A lesson is fair | A finished lesson had ten exercises, no clause twice, and two to four clean pairs. On doubled words at the end of a line, at least three passed the game's check for straddling. | That this check means a word that ends one line and begins the next. That any of the ten may be clean. |
+| The tutor's hint gives nothing else away | The run is eight words of the agreed text, and holds the alteration and every word that would catch it. From the same aim and the same luck, a clean pair has the same agreed words and run as an altered one. Asking keeps the marks, asking again gives the same run, and marking never takes the hint back. | That the alteration's place in the run varies, and that clean pairs are aimed as the others are. The dimming, and what the tutor says. |
+| The grade is right | An exercise earns one just if it has no miss and no false alarm, a half in its place if the tutor was asked, and otherwise nothing. It's handed in as it lay, and only once. | Adding up the ten, and all that the last screen shows. |
+| Each finished lesson puts one grade on the card | Recording a finished lesson adds its grade after that subject's last four, and changes no other subject's. Recording one that's unfinished, or is on the card already, changes nothing. | That the page records it when the tenth exercise is in, saves it and charts it. Reloads, two tabs, storage that's full, and asking before leaving. |
+| The typists never hear of school | | That a lesson in each subject leaves the dossier, the bests and the pace as they were. |
 
 The proofs are about the rules in site/src/rules. Apart from those that dealing ends, they're
 about calls that return, and don't rule out a panic. They take the random numbers to be fair.
@@ -103,6 +113,7 @@ What the page shows is only tested. Those tests play as a person would: they rea
 the screen, work out the differences for themselves, and compare the scores, corrections and charts
 with that. site/src/referee.tests marks on and around every kind of alteration, in each copy.
 site/src/game.tests checks the clock against a stopwatch, with ticks that come on time, late or never.
+site/src/old_saves.tests opens summits that were saved before there was a night school.
 
 ## Other things that you'd notice
 
@@ -119,16 +130,18 @@ site/src/game.tests checks the clock against a stopwatch, with ticks that come o
 - The typists pick a kind and a position by the dossier's odds. If the draft has no room for that
   kind in that position, it goes elsewhere on the line. If it has none anywhere, they pick again,
   and after 100 tries they settle for a comma.
-- The browser keeps your last 60 alterations, your pace and your best score at each pace.
+- The browser keeps your last 60 alterations, your pace, your best score at each pace and your
+  report card.
 
 ## The code
 
 site/src/rules has the rules, with no vars or views. Start at article.stet, then marking.stet and
-draft.stet. The jokes are in clauses.stet, puns.stet and incidents.stet. site/src/game.stet has the
-state and the clock, and saves the summit as briefcase.stet packs it. site/src/views has the screens,
-each with its style sheet and tests.
+draft.stet. Night school is in exercise.stet, lesson.stet and report_card.stet. The jokes are in
+clauses.stet, puns.stet and incidents.stet. site/src/game.stet has the state and the clock, and saves
+the summit or the lesson as briefcase.stet packs it. site/src/views has the screens, each with its
+style sheet and tests.
 
 Of Stet's parts, it uses the look, icons, dialog, shortcuts, list_keys and data_table. It leaves
 diff_view, which lays out a diff of its own, because the corrections have to be on the very lines
 that the player read. The dossier is an SVG heat map, and not a data_table, because its meaning is
-in its colors and margins.
+in its colors and margins. The report card's chart is SVG too, since no part draws charts.

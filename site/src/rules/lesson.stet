@@ -48,8 +48,8 @@ pub data SavedLesson {
 
 pub SavedLesson is Json
 
-// A reader may only test claims that are proved not to panic, and measuring a line isn't. So a
-// saved lesson is tested here.
+// A reader can only test claims that are proved never to panic, and these measure lines, which may.
+// So a saved lesson is tested here instead.
 pub Lesson is StandIn {
   fn stand_in(self) -> SavedLesson {
     SavedLesson {
