@@ -18,6 +18,31 @@ It's written in Stet, whose pages are experimental, and has only been tried in C
     stet test           # runs the tests, some of them in Chromium
     stet release        # writes the site to site/dist
 
+## The printer divides words
+
+When the next word won't fit on a printed line, Lower Herring's printer divides it if he can. That
+goes for summits and night school, on wide paper and narrow, and for the corrected copies. Upper
+Bleat's typist never divides a word.
+
+- Only a word of six letters or more is divided, names included. Punctuation doesn't count as a
+  letter, and stays with the word's end. A number is never divided, and nor is an article's last word.
+- A word is divided once at most, between syllables, as an American dictionary would divide it, with
+  at least two letters above and three below.
+- The line takes as much of the word as fits, with a hyphen after it, and the rest begins the next
+  line. No printed line runs past its margin, hyphen included.
+- Where no division fits, the word goes down whole. If the typist began a line with it too, the word
+  before it goes down as well, undivided, so that the copies break at different places. A break
+  inside a word is never the typist's, so "de- / scribed" may face a line that begins "described".
+- **A divided word is still one word.** Picking either half marks both, as one mark, and the tutor
+  and the corrections treat both alike. The arrows stop on it once, at its upper half, where a screen
+  reader gets it whole.
+- **A hyphen gives nothing away.** A word that has lost a letter is divided where the agreed word
+  would be, so long as it still has enough letters.
+- **A slip in a divided word** is at the end of a line if it's in the upper half, and at the start of
+  one if it's in the lower, as a comma always is.
+- A draft or an exercise that was saved before the printer divided words keeps the lines that it had.
+  The next one is printed the new way.
+
 ## A summit outlasts a reload
 
 - Opening the page brings back the unfinished summit, with its title, pace, points and earlier
@@ -69,6 +94,8 @@ It's reached from the first screen and the closing screen.
   gains a second try or a free hint. Leaving before the tenth exercise is in asks first, records no
   grade and goes to the first screen. Once the last screen has been reached, a reload shows the first.
   A saved lesson that can't be read is dropped, and the dossier, best scores and card are unharmed.
+- **One limit:** the browser has no lock on its storage, so a click in one tab within milliseconds of
+  a hand-in in another may put that exercise back. The card still gets just one grade for the lesson.
 - As with a draft, an exercise keeps the paper that it was set on, and the next is set for the
   window as it is then.
 
