@@ -1,15 +1,19 @@
-// What the game saved before it had a night school still opens. That game wrote old_saves/.
+// What older games saved still opens. They wrote old_saves/: the summits before there was a night
+// school, and the lessons before the printer divided words.
 import test_tabs { BrowserTab, css, open_blank_tab }
-import ./player { clock, differences, is_in_recess, mark_all, points, submit, word_at }
+import ./player { clock, differences, is_in_recess, lines_shown, mark_all, points, submit, word_at }
+import ./pupil { finish, get_right, grade }
 
 with test_tabs
 
 const review_2: Str = embed "old_saves/review_2.json"
 const draft_3: Str = embed "old_saves/draft_3.json"
+const exercise_4: Str = embed "old_saves/exercise_4.json"
+const exercise_review_5: Str = embed "old_saves/exercise_review_5.json"
 
-fn open_saved(summit: Str) -> BrowserTab {
+fn open_saved(saved: Str) -> BrowserTab {
   tab = open_blank_tab()
-  tab.store(:local, "summit", summit)
+  tab.store(:local, "summit", saved)
   tab.visit("/")
   tab
 }
@@ -37,4 +41,42 @@ test "a summit that was saved in draft 3 comes back in recess, and can be played
 test "a summit that was saved in a review comes back to it" {
   tab = open_saved(review_2)
   expect tab.is_visible("Draft 2 of 6") and tab.is_visible("Next draft") and points(tab) == "200"
+}
+
+test "a draft that was saved keeps its printed lines, and so do its corrections" {
+  tab = open_saved(draft_3)
+  tab.click("Resume")
+  lines = "No more than 54 goats, however dignified, shall graze on / "
+    + "the coast at Much Dithering, as was agreed in in 1720 / and regretted ever since."
+  expect lines_shown(tab, "right", 2) == lines
+  submit(tab)
+  expect lines_shown(tab, "right", 2) == lines
+}
+
+test "an exercise that was saved keeps its lines, mark and hint, and its lesson can be finished" {
+  tab = open_saved(exercise_4)
+  expect tab.is_visible("Exercise 4 of 10") and tab.is_disabled("Ask the tutor")
+  expect lines_shown(tab, "right", 0)
+    == "Goats may cross the bridge at Much Dithering, / but not in groups of 74, and never / "
+      + "while disguised as the horse described in / Annex 388."
+  expect tab.texts(css("[aria-pressed=true]")) == ["not"]
+
+  tab.click(word_at(tab, "right", 0, 9))
+  mark_all(tab, "right")
+  expect finish(tab) == "½"
+  for _ in 5..=10 {
+    tab.reload()
+    get_right(tab, 1)
+  }
+
+  // One of the first three was a clean pair, and all three were signed.
+  expect grade(tab) == ["7½ out of 10"]
+}
+
+test "a lesson that was saved in a review comes back to it, on the same lines" {
+  tab = open_saved(exercise_review_5)
+  expect tab.is_visible("Exercise 5 of 10") and tab.is_visible("Next exercise")
+  expect lines_shown(tab, "right", 0)
+    == "When two ferries meet, the more melancholy boat shall / "
+      + "give way, sound its horn 59 times, and apologize in / writing on Form 401."
 }

@@ -47,6 +47,15 @@ pub fn words(tab: BrowserTab, side: Str, passage: Int) -> List<Text> {
   tab.texts(css("{passage_selector(side, passage)} .word"))
 }
 
+// One article in one copy, with a slash for each line break.
+pub fn lines_shown(tab: BrowserTab, side: Str, passage: Int) -> Text {
+  line = "{passage_selector(side, passage)} .line"
+  List.filled_by(
+    tab.count(css(line)),
+    row => tab.texts(css("{line}:nth-of-type({row + 1}) .word")).join(" "),
+  ).join(" / ")
+}
+
 // The target for the word that's `at` words into an article.
 pub fn word_at(tab: BrowserTab, side: Str, passage: Int, at: Int) -> Text {
   var line = 1, rest = at
