@@ -92,16 +92,16 @@ const zone_margin = 0.05
 
 fn expect_true_zones(tab: BrowserTab, paper: Paper, side: Side, passage: Int) {
   article = Article(words(tab, side.name, passage).join(" "))
-  var place = 0
   for row, line in paper.lines(article, side) {
     selector =
       "{player.passage_selector(side.name, passage)} .line:nth-of-type({row + 1}) .word > span"
-    expect tab.texts(css(selector)) == line.map(word => word.text)
+    expect tab.texts(css(selector)) == line.map(it => it.text())
     boxes = tab.bounding_boxes(css(selector))
     left = boxes[0].x
     length = boxes[boxes.size - 1].x + boxes[boxes.size - 1].width - left
     for at, box in boxes {
-      zone = paper.zone(article, side, place)
+      if not line[at].begins_word() { continue }
+      zone = paper.zone(article, side, line[at].word.place)
       share = (box.x + box.width / 2.0 - left) / length
       if at == 0 {
         expect zone == :start
@@ -110,8 +110,6 @@ fn expect_true_zones(tab: BrowserTab, paper: Paper, side: Side, passage: Int) {
       } else {
         expect F64(Int(zone)) / 3.0 - zone_margin < share < F64(Int(zone) + 1) / 3.0 + zone_margin
       }
-
-      place += 1
     }
   }
 }
@@ -119,7 +117,7 @@ fn expect_true_zones(tab: BrowserTab, paper: Paper, side: Side, passage: Int) {
 test "the page draws the rules' lines, and each word is seen in the third that it's recorded in" {
   set_time_limit(2m)
 
-  (width, paper) = each((1280, Paper.wide), (390, Paper.narrow))
+  (width, paper) = each((1280, Paper.new_wide), (390, Paper.new_narrow))
   tab = open_sized(width, 800)
   tab.click("Open the summit")
   skip_to(tab, 0)

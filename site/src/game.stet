@@ -48,7 +48,7 @@ live is_clock_running = @is_reading and not @is_in_recess
 
 // A draft keeps the paper that it was dealt on, so its lines don't move if the window is resized.
 fn paper_for_window() -> Paper {
-  if Window.size().0 < least_width_for_wide_paper { :narrow } else { :wide }
+  if Window.size().0 < least_width_for_wide_paper { :new_narrow } else { :new_wide }
 }
 
 fn draw_seed() -> Int { Random.below(1 << 53) }

@@ -43,28 +43,38 @@ pub fn passage_selector(side: Str, passage: Int) -> Text {
   ".sheet.{side} > .passage:nth-of-type({passage + 1})"
 }
 
+// The words that a selector matches, read across any hyphens.
+pub fn read_words(tab: BrowserTab, selector: Str) -> List<Text> {
+  tab.texts(css(selector)).join(" ").replace("- ", "").words().list().map(it => Text(it))
+}
+
 pub fn words(tab: BrowserTab, side: Str, passage: Int) -> List<Text> {
-  tab.texts(css("{passage_selector(side, passage)} .word"))
+  read_words(tab, "{passage_selector(side, passage)} .word")
 }
 
 // One article in one copy, with a slash for each line break.
 pub fn lines_shown(tab: BrowserTab, side: Str, passage: Int) -> Text {
   line = "{passage_selector(side, passage)} .line"
-  List.filled_by(
-    tab.count(css(line)),
-    row => tab.texts(css("{line}:nth-of-type({row + 1}) .word")).join(" "),
-  ).join(" / ")
+  List
+    .filled_by(
+      tab.count(css(line)),
+      row => tab.texts(css("{line}:nth-of-type({row + 1}) .word")).join(" "),
+    )
+    .join(" / ")
 }
 
-// The target for the word that's `at` words into an article.
+// The target for the word that's `at` words into an article, or for its upper half.
 pub fn word_at(tab: BrowserTab, side: Str, passage: Int, at: Int) -> Text {
   var line = 1, rest = at
   loop {
     selector = "{passage_selector(side, passage)} .line:nth-of-type({line}) .word"
-    count = tab.count(css(selector))
-    expect count > 0
-    if rest < count { return css("{selector}:nth-of-type({rest + 1})") }
-    rest -= count
+    pieces = tab.texts(css(selector))
+    expect not pieces.is_empty()
+    if rest < pieces.size { return css("{selector}:nth-of-type({rest + 1})") }
+    rest -= pieces.size
+
+    // The next line begins with a half that's no new word.
+    rest += Int(pieces[pieces.size - 1].ends_with("-"))
     line += 1
   }
 }

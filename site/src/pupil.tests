@@ -45,7 +45,7 @@ pub fn records(tab: BrowserTab) -> List<Text?> {
 }
 
 pub fn lit(tab: BrowserTab, side: Str) -> List<Text> {
-  tab.texts(css(".sheet.{side} .word:not(.dimmed)"))
+  player.read_words(tab, ".sheet.{side} .word:not(.dimmed)")
 }
 
 // The figures on the report card that's showing.

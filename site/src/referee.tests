@@ -2,7 +2,7 @@
 // screen, and so checks the places that the page gives its words, which no proof reaches.
 import json
 import test_tabs { BrowserTab, css, open_tab }
-import ./player { passage_selector, submit, word_at, words }
+import ./player { passage_selector, read_words, submit, word_at, words }
 import ./rules/dossier { Dossier, Sighting }
 import ./rules/slips { Kind }
 import ./rules/typeset { Zone }
@@ -181,8 +181,8 @@ fn expect_upheld(tab: BrowserTab, ruling: Ruling, known: Size) {
     == notes.map(note => json.encode(note.1)).sorted()
 
   for side in ["left", "right"] {
-    expect tab.texts(css(".sheet.{side} .word.caught")).join(" ") == highlights(caught, side)
-    expect tab.texts(css(".sheet.{side} .word.missed")).join(" ") == highlights(missed, side)
+    expect read_words(tab, ".sheet.{side} .word.caught").join(" ") == highlights(caught, side)
+    expect read_words(tab, ".sheet.{side} .word.missed").join(" ") == highlights(missed, side)
     expect tab.texts(css(".excerpt.{side} mark")).join(" ") == highlights(missed, side)
     expect tab.count(css(".excerpt.{side} .at-fault"))
       == notes.count(note => note.0 == side and note.1.was_missed and note.1.kind != :dropped_word)

@@ -22,7 +22,9 @@ fn has_straddler(tab: BrowserTab, side: Str, other: Str) -> Bool {
   (own, others) = (words(tab, side, 0), words(tab, other, 0))
   var at = 0
   for line in 1..tab.count(css(".sheet.{side} .line")) {
-    at += tab.count(css(".sheet.{side} .line:nth-of-type({line}) .word"))
+    pieces = tab.texts(css(".sheet.{side} .line:nth-of-type({line}) .word"))
+    at += pieces.count(it => not it.ends_with("-"))
+    if pieces[pieces.size - 1].ends_with("-") { continue }
     if own[at - 1] == own[at] and own[..at] + own[at + 1..] == others { return true }
   }
 

@@ -83,7 +83,10 @@ fn line_lengths(draft: Draft) -> Text {
   var text = ""
   for passage in draft.passages {
     for side in Side.all {
-      for line in draft.paper.lines(passage.article, side) { text.add(" {line.size}") }
+      for line in draft.paper.lines(passage.article, side) {
+        text.add(" {line.size}")
+        if line.last()?.part is some(:upper(cut)) { text.add("-{cut}") }
+      }
     }
   }
 

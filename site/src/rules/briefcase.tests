@@ -21,7 +21,7 @@ test "a summit that's reloaded at every stage goes just like one that never is" 
   rounds: [(Paper, Side, u8, u16); 6],
 ) {
   var dossier = Dossier {}
-  var steady = Summit(seed, pace, :wide, dossier)
+  var steady = Summit(seed, pace, :new_wide, dossier)
   var restless = copy steady
   for (paper, side, place, ms) in rounds {
     mark = Mark { side, place: place % 16 }
@@ -46,16 +46,16 @@ test "a summit that's reloaded at every stage goes just like one that never is" 
 
 test "a running clock comes back a quarter of a second short, or at zero" {
   (left_ms, restored_ms) = each((36_000, 35_750), (251, 1), (1, 0))
-  var summit = Summit(1, :crisis, :wide, Dossier {})
+  var summit = Summit(1, :crisis, :new_wide, Dossier {})
   summit.spend(36_000 - left_ms)
   expect reloaded(summit, is_clock_running: true)?.stage is some(:reading(desk))
     and desk.left_ms == restored_ms
 }
 
 fn packed_second_draft() -> Text {
-  var summit = Summit(1, :brisk, :wide, Dossier {})
+  var summit = Summit(1, :brisk, :new_wide, Dossier {})
   _ = summit.hand_in()
-  summit.advance(:wide, Dossier {})
+  summit.advance(:new_wide, Dossier {})
   summit.spend(5000)
   pack(summit, "a tab") else panic("it isn't over")
 }
@@ -72,7 +72,8 @@ test "a summit that has been changed is refused, even if it could be played" {
     (`"percent_left":100`, `"percent_left":99`),
     (`"caught":0`, `"caught":1`),
     (`"brisk"`, `"leisurely"`),
-    (`"wide"`, `"narrow"`),
+    (`"new_wide"`, `"new_narrow"`),
+    (`"new_wide"`, `"wide"`),
     (`"the",`, `"thee",`),
     (`"deck":[`, `"deck":[],"rest":[`),
   )
@@ -100,7 +101,7 @@ test "a lesson that's reloaded at every stage goes just like one that never is" 
 ) {
   set_time_limit(2m)
 
-  var steady = Lesson(seed, subject, :wide, Dossier {})
+  var steady = Lesson(seed, subject, :new_wide, Dossier {})
   var restless = copy steady
   for (paper, side, place, is_helped) in rounds {
     mark = Mark { side, place: place % 16 }
@@ -123,7 +124,7 @@ test "a lesson that's reloaded at every stage goes just like one that never is" 
 }
 
 fn packed_hint() -> Text {
-  var lesson = Lesson(1, Subject { kind: :comma }, :wide, Dossier {})
+  var lesson = Lesson(1, Subject { kind: :comma }, :new_wide, Dossier {})
   lesson.ask_tutor()
   pack_lesson(lesson) else panic("it isn't over")
 }

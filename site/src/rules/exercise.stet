@@ -114,7 +114,10 @@ fn Aim.is_met_by(self, alteration: Alteration, article: Article, paper: Paper) -
 // Whether a doubled word ends one line and begins the next.
 pub fn straddles(alteration: Alteration, article: Article, paper: Paper) -> Bool {
   paper.lines(article, alteration.side).any(line => {
-    line.first() is some(word) and word.is_repeat and word.place == alteration.place
+    line.first() is some(it)
+      and it.begins_word()
+      and it.word.is_repeat
+      and it.word.place == alteration.place
   })
 }
 

@@ -6,7 +6,7 @@ import ./typeset { Zone }
 // Signs every exercise, each of which is set on the paper that's given for it.
 fn signed_unread(seed: Int, subject: Subject, papers: [Paper]) -> Lesson {
   var lesson = Lesson(seed, subject, papers[0], Dossier {})
-  for paper in papers[1..] + [:wide] {
+  for paper in papers[1..] + [:new_wide] {
     _ = lesson.hand_in()
     lesson.advance(paper)
   }
@@ -88,10 +88,10 @@ test "what's left open is drawn by the dossier's odds, and what's chosen isn't" 
 }
 
 test "a step that comes twice, or at the wrong stage, does nothing" {
-  var lesson = Lesson(1, Subject {}, :wide, Dossier {})
+  var lesson = Lesson(1, Subject {}, :new_wide, Dossier {})
   for number in 1..=10 {
     opening = copy lesson.stage
-    lesson.advance(:narrow)
+    lesson.advance(:new_narrow)
     expect lesson.stage == opening and lesson.exercise_number() == number
 
     expect lesson.hand_in() == (number == 10)
@@ -99,7 +99,7 @@ test "a step that comes twice, or at the wrong stage, does nothing" {
     lesson.toggle(Mark { side: :left, place: 1 })
     lesson.ask_tutor()
     expect lesson.exercise_number() == number and :reading(lesson.handed_in[number - 1]) == opening
-    lesson.advance(:wide)
+    lesson.advance(:new_wide)
   }
 
   expect lesson.stage is :over and not lesson.hand_in()

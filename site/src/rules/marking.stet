@@ -115,7 +115,7 @@ pub proof fn one_mark_catches_one_at_most(article: Article, mark: Mark) {
 
 // The rest are worded as the player sees it, by the words on the lines of either copy.
 fn shown(paper: Paper, article: Article, side: Side) -> List<Word> {
-  paper.lines(article, side).flat_map(it => it)
+  paper.lines(article, side).flat_map(typeset.words_on)
 }
 
 fn catches(article: Article, side: Side, word: Word, alteration: Alteration) -> Bool {

@@ -30,7 +30,7 @@ pub fn Slip.kind(self) -> Kind {
   }
 }
 
-fn is_letter(byte: u8) -> Bool { byte is 'a'..='z' | 'A'..='Z' }
+pub fn is_letter(byte: u8) -> Bool { byte is 'a'..='z' | 'A'..='Z' }
 
 fn is_unpunctuated(word: Str) -> Bool { word.size > 0 and is_letter(word[word.size - 1]) }
 

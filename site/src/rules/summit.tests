@@ -34,9 +34,12 @@ test "any draft but the first may be the only clean one" {
 fn expect_different_breaks(seed: Int, paper: Paper) {
   for judged in signed_unread(seed, paper).verdicts {
     for passage in judged.draft.passages {
-      left = paper.lines(passage.article, :left).map(line => line[0].place)
-      right = paper.lines(passage.article, :right).map(line => line[0].place)
-      expect left.filter(place => right.has(place)) == [0]
+      left = paper.lines(passage.article, :left).map(line => line[0])
+      right = paper.lines(passage.article, :right)
+        .map(line => line[0])
+        .filter(it => it.begins_word())
+        .map(it => it.word.place)
+      expect left.map(it => it.word.place).filter(place => right.has(place)) == [0]
     }
   }
 }
@@ -46,9 +49,9 @@ test "the copies never begin a line at the same word, but for the first" (seed: 
 }
 
 test "a step that comes twice, or at the wrong stage, does nothing" {
-  var summit = Summit(1, :crisis, :wide, Dossier {})
+  var summit = Summit(1, :crisis, :new_wide, Dossier {})
   opening = copy summit.stage
-  summit.advance(:wide, Dossier {})
+  summit.advance(:new_wide, Dossier {})
   expect summit.stage == opening
 
   expect not summit.hand_in().is_empty()
@@ -60,6 +63,6 @@ test "a step that comes twice, or at the wrong stage, does nothing" {
 }
 
 test "breaks differ even where both copies would fill their lines alike, or split a doubled word" {
-  expect_different_breaks(79, :wide)
-  expect_different_breaks(1048577, :narrow)
+  expect_different_breaks(79, :new_wide)
+  expect_different_breaks(1048577, :new_narrow)
 }

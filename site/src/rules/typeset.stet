@@ -2,11 +2,21 @@
 // the game knows where on its line each word was seen.
 import json { Json }
 import ./article { Article, Side, Word }
+import ./division { Piece }
 
 // The width of a line in each copy, in ems. The left is typewritten and the right is printed.
-pub table Paper | typed_ems: Int | printed_ems: Int {
-  wide          | 26             | 24
-  narrow        | 20             | 20
+// Nothing new is dealt on the old papers. They keep the lines of what was saved before the printer
+// divided words, and so have the names that it was saved under.
+pub table Paper | typed_ems: Int | printed_ems: Int | divides_words: Bool {
+  new_wide      | 26             | 24               | true
+  new_narrow    | 20             | 20               | true
+  old_wide      | 26             | 24               | false
+  old_narrow    | 20             | 20               | false
+}
+
+pub Paper is Json {
+  old_wide as "wide"
+  old_narrow as "narrow"
 }
 
 pub fn Paper.ems(self, side: Side) -> Int {
@@ -22,7 +32,7 @@ pub table Zone | label: Str | phrase: Str {
 
 pub Zone is Json
 
-pub type Line = List<Word>
+pub type Line = List<Piece>
 
 // Widths are in hundredths of an em.
 const em = 100
@@ -39,88 +49,124 @@ table printed_letter_width(letter: u8) -> Size {
   else                            => 50
 }
 
-// A word's width includes one space.
-fn width(word: Word, side: Side) -> Int {
+// A piece's width includes one space.
+fn width(piece: Piece, side: Side) -> Int {
+  text = piece.text()
   match side {
-    :left => (word.text.size + 1) * typed_letter_width
+    :left => (text.size + 1) * typed_letter_width
     :right =>
-      word.text.bytes.sum(letter => Int(printed_letter_width(letter))) + printed_letter_width(' ')
+      text.bytes.sum(letter => Int(printed_letter_width(letter))) + printed_letter_width(' ')
   }
 }
 
-fn line_width(words: [Word], side: Side) -> Int { words.sum(word => width(word, side)) }
+fn line_width(line: [Piece], side: Side) -> Int { line.sum(piece => width(piece, side)) }
 
-// Fills each line with as many words as fit, but breaks earlier if the next line would begin
-// at one of the `avoided` places.
-fn break_lines(words: [Word], side: Side, ems: Int, avoided: [Size]) -> List<Line> {
+// The words that begin on a line.
+pub fn words_on(line: [Piece]) -> List<Word> {
+  line.filter(it => it.begins_word()).map(it => it.word)
+}
+
+// Fills each line with as many words as fit, and as much of the next as `cuts_in` allows. A line
+// that ends on a whole word breaks earlier if the next would begin at one of the `avoided` places.
+fn break_lines(
+  words: [Word],
+  side: Side,
+  ems: Int,
+  avoided: [Size],
+  cuts_in: fn(Word) -> List<Size>,
+) -> List<Line> {
   // Whatever the width, no word is lost, repeated, moved or changed.
-  claim result.flat_map(it => it) == words
+  claim result.flat_map(words_on) == words
   claim keeps_clear(result, avoided)
 
-  var lines = List<Line>(), start = 0
-  for at in 0..words.size {
-    invariant if lines.last() is some(last) {
-      start < words.size and (last.size == 1 or not avoided.has(words[start].place))
+  var pieces = words.map(word => Piece { word }), lines = List<Line>(), start = 0
+  while start < words.size {
+    var end = start + 1, room = ems * em - width(pieces[start], side)
+    while end < words.size and width(pieces[end], side) <= room {
+      room -= width(pieces[end], side)
+      end += 1
     }
 
-    if at > start and line_width(words[start..=at], side) > ems * em {
-      var end = at
-      while end > start + 1 and avoided.has(words[end].place) { end -= 1 }
-      lines.push(words[start..end].list())
-      start = end
+    if words.get(end) is some(word)
+        and last_that_fits(cuts_in(word), word, side, room) is some(cut) {
+      lines.push(pieces[start..end] + [Piece { word, part: :upper(cut) }])
+      pieces[end] = Piece { word, part: :lower(cut) }
+    } else {
+      while start + 1 < end < words.size and avoided.has(words[end].place) { end -= 1 }
+      lines.push(pieces[start..end].list())
     }
+
+    start = end
   }
 
-  if start < words.size { lines.push(words[start..].list()) }
   lines
 }
 
-// No line is empty, and none but the first begins at an avoided place. The exception is a line
-// after one that has a single word, which can't be broken any earlier.
+fn last_that_fits(cuts: [Size], word: Word, side: Side, room: Int) -> Size? {
+  cuts.filter(cut => width(Piece { word, part: :upper(cut) }, side) <= room).max()
+}
+
+// No line is empty, and none but the first begins with the start of a word at an avoided place. The
+// exception is a line after one that has a single word, which can't be broken any earlier.
 spec fn keeps_clear(lines: [Line], avoided: [Size]) -> Bool {
   every i, line in lines {
-    line.size > 0 and (i == 0 or lines[i - 1].size == 1 or not avoided.has(line[0].place))
+    line.size > 0
+      and (i == 0
+        or lines[i - 1].size == 1
+        or line[0].part is :lower(_)
+        or not avoided.has(line[0].word.place))
   }
 }
 
 // The printer keeps clear of the typist's breaks, so the copies can't be matched by their shape.
 pub fn Paper.lines(self, article: Article, side: Side) -> List<Line> {
-  claim result.flat_map(it => it).map(word => word.text) == article.text_from(side, 0)
+  claim result.flat_map(words_on).map(word => word.text) == article.text_from(side, 0)
 
   // The words keep their places too, wherever the lines break.
-  claim result.flat_map(it => it) == article.words(side)
+  claim result.flat_map(words_on) == article.words(side)
 
-  typed = break_lines(article.words(:left), :left, @typed_ems, [])
+  typed = break_lines(article.words(:left), :left, @typed_ems, [], _ => [])
   if side == :left { return typed }
-  typed_starts = typed.filter_map(line => line.first()?.place)
-  break_lines(article.words(:right), :right, @printed_ems, typed_starts)
+  typed_starts = typed.filter_map(line => line.first()?.word.place)
+  break_lines(article.words(:right), :right, @printed_ems, typed_starts, word => {
+    if @divides_words { division.cuts_in(word, article) } else { [] }
+  })
 }
 
 pub proof fn copies_break_at_different_words(paper: Paper, article: Article) {
   spec printed = paper.lines(article, :right)
   claim every typed in paper.lines(article, :left) {
     every i in 1..printed.size {
-      printed[i][0].place != typed[0].place or printed[i - 1].size == 1
+      printed[i][0].word.place != typed[0].word.place
+        or printed[i][0].part is :lower(_)
+        or printed[i - 1].size == 1
     }
   }
 }
 
 // Whether a printed line can be justified without ugly gaps.
-pub fn Paper.is_nearly_full(self, line: [Word]) -> Bool {
+pub fn Paper.is_nearly_full(self, line: [Piece]) -> Bool {
   line_width(line, :right) * 100 >= @printed_ems * em * 78
 }
 
-// Where a place falls on its line, in one copy. A dropped word is where the next word now stands.
+// Where a place falls on its line, in one copy. A dropped word is where the next word now stands,
+// and a divided word is where the half with the slip is, or else where it begins.
 pub fn Paper.zone(self, article: Article, side: Side, place: Size) -> Zone {
   for line in @lines(article, side) {
-    if line.find_where(word => word.place >= place) is some(at) { return zone_of(line, at, side) }
+    at = line.find_where(it => it.word.place >= place) else continue
+    piece = line[at]
+    if piece.part is :upper(cut) and division.has_slip_below(piece.word, cut, article) {
+      return :start
+    }
+
+    return zone_of(line, at, side)
   }
 
   panic("the place is past the end of the article")
 }
 
 // A word belongs to the third of its line that its middle is in.
-fn zone_of(line: [Word], at: Size, side: Side) -> Zone {
+fn zone_of(line: [Piece], at: Size, side: Side) -> Zone {
   if at == 0 { return :start }
   if at == line.size - 1 { return :end }
 

@@ -27,17 +27,19 @@ view CorrectedPassage(
   review: Review,
 ) {
   <Lines paper={paper} article={article} side={side}>
-    view word(word) {
+    view piece(piece) {
+      word = piece.word
       is_marked = marks.has(marking.mark_on(word, side))
       <span
         class="word"
+        class.lower-half={not piece.begins_word()}
         class.marked={is_marked}
         class.caught={review.caught.any(it => it.place == word.place)}
         class.missed={review.missed.any(it => it.place == word.place)}
         class.false-alarm={is_marked and review.false_alarms.has(word.place)}
-        class.after-gap={follows_gap(article, side, word)}
+        class.after-gap={piece.begins_word() and follows_gap(article, side, word)}
       >
-        <span>{word.text}</span>
+        <span>{piece.text()}</span>
       </span>
     }
   </Lines>

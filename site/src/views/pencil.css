@@ -9,10 +9,21 @@
 }
 
 .word:hover { background: none; }
-.word:focus-visible { outline: 2px solid var(--herring); outline-offset: -1px; }
+
+/* The halves of a divided word light up together. */
+.word:focus-visible,
+:global(.line):has(.upper-half:focus-visible) + :global(.line) .lower-half {
+  outline: 2px solid var(--herring);
+  outline-offset: -1px;
+}
 
 @media (hover: hover) {
-  .word:hover span { background: #e9c96a66; box-shadow: 0 0 0 0.12em #e9c96a66; }
+  .word:hover span,
+  :global(.line):has(.upper-half:hover) + :global(.line) .lower-half span,
+  :global(.line):has(+ * .lower-half:hover) .upper-half span {
+    background: #e9c96a66;
+    box-shadow: 0 0 0 0.12em #e9c96a66;
+  }
 }
 
 /* The tutor's run lies in lamplight. A mark on a dimmed word stays as red as it was. */

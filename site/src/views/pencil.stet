@@ -1,12 +1,14 @@
 // One article in one copy, whose words can be marked by pointer or by keyboard.
 import widgets/list_keys
-import ../rules/article { Article, Side, Word }
+import ../rules/article { Article, Side }
+import ../rules/division { Piece }
 import ../rules/exercise { Run }
 import ../rules/marking { Mark }
 import ../rules/typeset { Line, Paper }
 import ./sheets { Lines }
 
-// Tab stops at one word of the article, and the arrow keys move from there.
+// Tab stops at one word of the article, and the arrow keys move from there. The upper half of a
+// divided word stands for all of it, so the lower half takes clicks but passes on the focus.
 pub view Markable(
   id: HtmlName,
   paper: Paper,
@@ -22,25 +24,32 @@ pub view Markable(
   fn move_cursor(event: KeyEvent) {
     next = cursor_after(event.key, @cursor, paper.lines(article, side)) else return
     event.prevent_default()
-    Window.focus_match("#{id} .word", next)
+    focus(next)
   }
+
+  fn focus(position: Size) { Window.focus_match("#{id} .word:not(.lower-half)", position) }
 
   <div id={id} on.keydown={move_cursor(event)}>
     <Lines paper={paper} article={article} side={side}>
-      view word(word) {
+      view piece(piece) {
+        (word, is_lower_half) = (piece.word, not piece.begins_word())
         mark = marking.mark_on(word, side)
         position = @words.find(word) else return
         <button
           class="word plain"
+          class.upper-half={piece.part is :upper(_)}
+          class.lower-half={is_lower_half}
           class.lit={hint is some(run) and run.has(word.place)}
           class.dimmed={hint is some(run) and not run.has(word.place)}
+          aria-label={if piece.part is :upper(_) { some(word.text) } else { none }}
+          aria-hidden={if is_lower_half { some(true) } else { none }}
           aria-description={hint.map(run => part_in(run, word.place))}
-          tabindex={if position == @cursor { 0 } else { -1 }}
+          tabindex={if position == @cursor and not is_lower_half { 0 } else { -1 }}
           aria-pressed={marks.has(mark)}
-          on.focus={@cursor = position}
+          on.focus={if is_lower_half { focus(position) } else { @cursor = position }}
           on.click={on.toggle(mark)}
         >
-          <span>{word.text}</span>
+          <span>{piece.text()}</span>
         </button>
       }
     </Lines>
@@ -66,7 +75,7 @@ fn cursor_after(key: Str, cursor: Size, lines: [Line]) -> Size? {
   }
 }
 
-// The word in the line above or below that's nearest to the middle of this one.
+// Of the words that begin on the line above or below, the nearest to the middle of this one.
 fn straight_across(cursor: Size, lines: [Line], step: Int) -> Size? {
   var row = 0
   while word_count(lines[..=row]) <= cursor { row += 1 }
@@ -75,9 +84,15 @@ fn straight_across(cursor: Size, lines: [Line], step: Int) -> Size? {
   word_count(lines[..row + step]) + nearest
 }
 
-fn word_count(lines: [Line]) -> Size { lines.sum(line => line.size) }
+fn word_count(lines: [Line]) -> Size { lines.sum(line => line.count(it => it.begins_word())) }
 
-// How many letters along the line the middle of each word is.
-fn middles(line: [Word]) -> List<Int> {
-  List.filled_by(line.size, i => line[..i].sum(word => word.text.size + 1) + line[i].text.size / 2)
+// How many letters along the line the middle of each word that begins on it is.
+fn middles(line: [Piece]) -> List<Int> {
+  var found = List<Int>(), along = 0
+  for piece in line {
+    if piece.begins_word() { found.push(along + piece.text().size / 2) }
+    along += piece.text().size + 1
+  }
+
+  found
 }

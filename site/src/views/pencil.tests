@@ -4,7 +4,7 @@ import ../player { differences, open_summit, word_at }
 test "the arrows move along a line, and to the word straight above or below" {
   // No goat shall board the morning ferry      (0 to 6)
   // unless it is carrying a ticket.            (7 to 12)
-  lines = Paper.wide.lines(
+  lines = Paper.new_wide.lines(
     Article("No goat shall board the morning ferry unless it is carrying a ticket."),
     :left,
   )

@@ -1,5 +1,7 @@
 import test_tabs { BoundingBox, BrowserTab, css, wait }
-import ../player { differences, mark, mark_all, open_summit, skip_to, submit, word_at, words }
+import ../player {
+  differences, mark, mark_all, open_summit, read_words, skip_to, submit, word_at, words,
+}
 import ../rules/summit { draft_count }
 
 with test_tabs
@@ -186,11 +188,12 @@ test "with nothing missed, there's no news" {
 fn expect_true_corrections(tab: BrowserTab, passage: Int) {
   left = player.passage_selector("left", passage)
   right = player.passage_selector("right", passage)
-  expect tab.texts(css("{left} .word:not(.missed)")) == tab.texts(css("{right} .word:not(.missed)"))
+  expect read_words(tab, "{left} .word:not(.missed)")
+    == read_words(tab, "{right} .word:not(.missed)")
 
   for sheet in [left, right] {
     notes = tab.texts(css("{sheet} .notes li"))
-    highlighted = tab.texts(css("{sheet} .word.missed"))
+    highlighted = read_words(tab, "{sheet} .word.missed")
     expect tab.count(css("{sheet} .after-gap")) == notes.count(note => note.contains("left out"))
     for note in notes.filter(it => it.contains("crept in")) {
       expect highlighted.any(word => word.ends_with(",") and note.contains(word.trim_suffix(",")))

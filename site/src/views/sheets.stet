@@ -1,5 +1,6 @@
-// The two copies of a draft as sheets of paper. The caller draws the words.
-import ../rules/article { Article, Side, Word }
+// The two copies of a draft as sheets of paper. The caller draws each word, or piece of one.
+import ../rules/article { Article, Side }
+import ../rules/division { Piece }
 import ../rules/typeset { Paper }
 import ./sprites
 
@@ -51,12 +52,12 @@ view Signature(side: Side) {
 }
 
 // One article in one copy. The type is scaled to the sheet, so a line never wraps.
-pub view Lines(paper: Paper, article: Article, side: Side, word: view(Word)) {
+pub view Lines(paper: Paper, article: Article, side: Side, piece: view(Piece)) {
   <div class="measure">
     <div class="lines {side.name}" style.--ems={paper.ems(side)}>
       for i, line in paper.lines(article, side) key i {
         <div class="line" class.justified={side == :right and paper.is_nearly_full(line)}>
-          for each_word in line key (each_word.place, each_word.is_repeat) { word(each_word) }
+          for it in line key (it.word.place, it.word.is_repeat) { piece(it) }
         </div>
       }
     </div>
