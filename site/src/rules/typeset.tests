@@ -1,5 +1,10 @@
+import random
 import ./article { Alteration }
-import ./slips { Slip }
+import ./clauses
+import ./dossier { Dossier }
+import ./draft { Draft }
+import ./slips { Kind, Slip }
+import ./syllables
 
 const sentence =
   "No goat shall board the morning ferry unless it is carrying a ticket, a hat and a reason."
@@ -115,4 +120,100 @@ test "a word that was dropped just before a divided one is at the end of the lin
   article = misprinted(goats.replace("while", "while it"), 17, :dropped_word)
   expect shown(:new_narrow, article, :right)[1].ends_with("while dis-")
   expect Paper.new_narrow.zone(article, :right, 17) == :end
+}
+
+// The rest is a slow printer, written from README.md, who works on plain text. He shares only the
+// dictionary and the widths of the letters with the real one. An entry is a word of his copy, with
+// each way to divide it, shortest first.
+data Entry { text: Text, place: Size, halves: List<(Text, Text)> = [] }
+
+fn letters(text: Str) -> Int { text.lower_ascii().bytes.count(it => it is 'a'..='z') }
+
+// The letter that the printer lost from a word is blotted out until the word has been divided.
+fn blotted(article: Article, place: Size, text: Str) -> Text {
+  for it in article.alterations {
+    if it.side == :right and it.place == place and it.slip is :dropped_letter(at) {
+      return "{text[..at]}#{text[at..]}"
+    }
+  }
+
+  text
+}
+
+fn entries(article: Article) -> List<Entry> {
+  words = article.words(:right)
+  List.filled_by(words.size, i => {
+    word = words[i]
+    text = blotted(article, word.place, word.text)
+    halves = syllables.breaks_in(article.agreed[word.place])
+      .map(cut => (text[..cut].replace("#", ""), text[cut..].replace("#", "")))
+      .filter(it => letters(it.0) >= 2 and letters(it.1) >= 3)
+      .filter(_ => letters(text) >= 6 and i < words.size - 1)
+    Entry { text: word.text, place: word.place, halves }
+  })
+}
+
+// A line is measured with a space after it.
+fn fits(paper: Paper, line: Str) -> Bool {
+  "{line} ".bytes.sum(it => Int(printed_letter_width(it))) <= 100 * paper.printed_ems
+}
+
+fn print_slowly(paper: Paper, article: Article) -> List<Text> {
+  typed_starts = paper.lines(article, :left).map(line => line[0].word.place)
+  var rest = entries(article), lines = List<Text>()
+  while not rest.is_empty() {
+    var count = rest.size
+    while not fits(paper, joined(rest[..count])) { count -= 1 }
+    line = joined(rest[..count])
+    if count < rest.size {
+      if rest[count].halves.last_where(it => fits(paper, "{line} {it.0}-"))
+          is some((upper, lower)) {
+        lines.push("{line} {upper}-")
+        rest = [Entry { text: lower, place: rest[count].place }] + rest[count + 1..]
+        continue
+      }
+
+      while count > 1 and typed_starts.has(rest[count].place) { count -= 1 }
+    }
+
+    lines.push(joined(rest[..count]))
+    rest = rest[count..].list()
+  }
+
+  lines
+}
+
+fn joined(entries: [Entry]) -> Text { entries.map(it => it.text).join(" ") }
+
+fn expect_same_lines(paper: Paper, article: Article) {
+  expect paper.lines(article, :right).map(line => line.map(it => it.text()).join(" "))
+    == print_slowly(paper, article)
+}
+
+test "every clause is printed as the slow printer would, whatever one slip it has" {
+  set_time_limit(2m)
+
+  (paper, seed) = (each(Paper.new_wide, Paper.new_narrow), each(0..3))
+  var rng = random.new(seed)
+  for clause in clauses.stock {
+    passage = draft.write_out(clause, edit rng)
+    expect_same_lines(paper, passage.article)
+    for kind in Kind.all {
+      for chance in (Draft { paper, passages: [passage] }).chances(kind, edit rng) {
+        var altered = copy passage.article
+        if altered.alter(chance.alteration) { expect_same_lines(paper, altered) }
+      }
+    }
+  }
+}
+
+test "so is a clause with two slips" (seed: u32, is_wide: Bool) {
+  var rng = random.new(seed)
+  paper: Paper = if is_wide { :new_wide } else { :new_narrow }
+  for clause in clauses.stock {
+    expect_same_lines(
+      paper,
+      draft.type_up([clause], paper, 2, Dossier {}, edit rng).passages[0].article,
+    )
+  }
 }
