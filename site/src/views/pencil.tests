@@ -15,6 +15,18 @@ test "the arrows move along a line, and to the word straight above or below" {
   expect cursor_after("x", 2, lines) is none
 }
 
+test "the arrows go up and down among the words that begin on each line" {
+  // Any gull in flight above the ferry is a passen-     (0 to 9)
+  // ger, and owes 16 pence.                             (10 to 13)
+  lines = Paper.new_narrow.lines(
+    Article("Any gull in flight above the ferry is a passenger, and owes 16 pence."),
+    :right,
+  )
+  expect cursor_after("ArrowRight", 9, lines) == 10 and cursor_after("ArrowLeft", 10, lines) == 9
+  expect cursor_after("ArrowDown", 0, lines) == 10 and cursor_after("ArrowUp", 10, lines) == 1
+  expect cursor_after("ArrowDown", 9, lines) == 13 and cursor_after("End", 2, lines) == 13
+}
+
 test "a draft can be marked and handed in from the keyboard" with test_tabs {
   tab = open_summit()
   found = differences(tab)
