@@ -20,7 +20,7 @@
 @media (hover: hover) {
   .word:hover span,
   :global(.line):has(.upper-half:hover) + :global(.line) .lower-half span,
-  :global(.line):has(+ * .lower-half:hover) .upper-half span {
+  :global(.line):has(+ :global(.line) .lower-half:hover) .upper-half span {
     background: #e9c96a66;
     box-shadow: 0 0 0 0.12em #e9c96a66;
   }

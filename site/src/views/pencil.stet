@@ -46,8 +46,11 @@ pub view Markable(
           aria-description={hint.map(run => part_in(run, word.place))}
           tabindex={if position == @cursor and not is_lower_half { 0 } else { -1 }}
           aria-pressed={marks.has(mark)}
-          on.focus={if is_lower_half { focus(position) } else { @cursor = position }}
-          on.click={on.toggle(mark)}
+          on.focus={@cursor = position}
+          on.click={
+            if is_lower_half { focus(position) }
+            on.toggle(mark)
+          }
         >
           <span>{piece.text()}</span>
         </button>
