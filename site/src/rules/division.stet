@@ -7,7 +7,14 @@ import ./syllables
 pub type Part = whole | upper(cut: Size) | lower(cut: Size)
 
 // What one line has of a word.
-pub data Piece { word: Word, part: Part = :whole }
+pub data Piece { word: Word, part: Part = :whole } where can_be_cut(word.text, part)
+
+fn can_be_cut(text: Str, part: Part) -> Bool {
+  match part {
+    :whole => true
+    :upper(cut) | :lower(cut) => cut <= text.size and text.is_boundary(cut)
+  }
+}
 
 pub fn Piece.text(self) -> Text {
   match @part {
@@ -23,9 +30,29 @@ const least_letters = 6
 const least_above = 2
 const least_below = 3
 
+// These are README.md's figures, written out so that they check the constants too.
+pub spec fn is_fair_cut(word: Word, cut: Int, article: Article) -> Bool {
+  0 <= cut <= word.text.size
+    and letter_count(word.text.bytes[..cut]) >= 2
+    and letter_count(word.text.bytes[cut..]) >= 3
+    and letter_count(word.text.bytes) >= 6
+    and word.place != article.agreed.size - 1
+}
+
+spec fn letter_count(text: [u8]) -> Int { text.count(it => it is 'a'..='z' | 'A'..='Z') }
+
+// The halves show all of the word, and add nothing but the hyphen.
+pub proof fn halves_spell_the_word(upper: Piece, lower: Piece, cut: Size) {
+  require upper.word == lower.word and upper.part == :upper(cut) and lower.part == :lower(cut)
+  claim upper.text().bytes == upper.word.text.bytes[..cut] + ['-']
+  claim upper.word.text.bytes[..cut] + lower.text().bytes == upper.word.text.bytes
+}
+
 // A word of the printed copy that has lost a letter is divided where the agreed word would be.
 // Otherwise a hyphen would vouch for the spelling.
 pub fn cuts_in(word: Word, article: Article) -> List<Size> {
+  claim every cut in result { is_fair_cut(word, cut, article) }
+
   if word.place == article.agreed.size - 1 { return [] }
   slip = misprint_in(word, article)
   syllables.breaks_in(article.agreed[word.place])

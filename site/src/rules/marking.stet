@@ -133,25 +133,28 @@ pub proof fn a_deletion_is_marked_from_either_side(
 ) {
   require article.alterations.has(alteration)
 
-  spec words = shown(paper, article, side)
   spec kind = alteration.slip.kind()
-  claim words.last_where(it => it.place < alteration.place) is some(before)
-    and catches(article, side, before, alteration) == (kind != :comma and kind != :swapped_digits)
-  claim words.first_where(it => it.place > alteration.place) is some(after)
-    and catches(article, side, after, alteration) == (kind != :swapped_digits)
+  claim if shown(paper, article, side) returns words {
+    words.last_where(it => it.place < alteration.place) is some(before)
+      and catches(article, side, before, alteration) == (kind != :comma and kind != :swapped_digits)
+      and words.first_where(it => it.place > alteration.place) is some(after)
+      and catches(article, side, after, alteration) == (kind != :swapped_digits)
+  }
 
   // Alterations are far enough apart that both neighbors stand as they were agreed.
   spec place = alteration.place
   spec previous = Word { text: article.agreed[place - 1], place: place - 1 }
   spec next = Word { text: article.agreed[place + 1], place: place + 1 }
   prove article.has_word(side, previous) and article.has_word(side, next)
-  prove words.has(previous) and words.has(next)
-  prove words.last_where(it => it.place < place) is some(before) and before.place == place - 1
-  prove words.first_where(it => it.place > place) is some(after) and after.place == place + 1
+  if shown(paper, article, side) returns words {
+    prove words.has(previous) and words.has(next)
+    prove words.last_where(it => it.place < place) is some(before) and before.place == place - 1
+    prove words.first_where(it => it.place > place) is some(after) and after.place == place + 1
 
-  // From there, only the reach of the slip matters.
-  prove every word in words {
-    catches(article, side, word, alteration) == is_on_or_beside(mark_on(word, side), alteration)
+    // From there, only the reach of the slip matters.
+    prove every word in words {
+      catches(article, side, word, alteration) == is_on_or_beside(mark_on(word, side), alteration)
+    }
   }
 }
 

@@ -78,21 +78,66 @@ fn break_lines(
   // Whatever the width, no word is lost, repeated, moved or changed.
   claim result.flat_map(words_on) == words
   claim keeps_clear(result, avoided)
+  claim halves_pair_up(result)
+  claim every line in result { fits(line, side, ems) }
+  claim every line in result {
+    every it in line {
+      if it.part is :upper(cut) { cuts_in(it.word).has(cut) }
+    }
+  }
 
   var pieces = words.map(word => Piece { word }), lines = List<Line>(), start = 0
   while start < words.size {
+    invariant 0 <= start <= words.size and pieces.size == words.size
+    invariant every i in start..words.size {
+      pieces[i].word == words[i]
+        and (pieces[i].part == :whole or i == start and pieces[i].part is :lower(_))
+    }
+
+    invariant lines.flat_map(words_on)
+      == words[..start + Int(start < words.size and not pieces[start].begins_word())]
+    invariant are_chained(lines) and every line in lines { fits(line, side, ems) }
+    invariant if lines.last() is some(last) {
+      last.size > 0
+        and if start < words.size {
+          are_joined(last[last.size - 1], pieces[start])
+            and (last.size == 1
+              or pieces[start].part is :lower(_)
+              or not avoided.has(words[start].place))
+        } else {
+          last[last.size - 1].part is not :upper(_)
+        }
+    } else {
+      start == words.size or pieces[start].part == :whole
+    }
+
     var end = start + 1, room = ems * em - width(pieces[start], side)
     while end < words.size and width(pieces[end], side) <= room {
+      invariant start < end <= words.size
+        and room == ems * em - pieces[start..end].sum(it => width(it, side))
+      invariant end == start + 1 or room >= 0
+
       room -= width(pieces[end], side)
       end += 1
     }
 
+    spec begun = start + Int(not pieces[start].begins_word())
     if words.get(end) is some(word)
         and last_that_fits(cuts_in(word), word, side, room) is some(cut) {
+      proof words_on_a_run(pieces, words, start, end)
+      prove words_on(pieces[start..end] + [Piece { word, part: :upper(cut) }]) == words[begun..=end]
       lines.push(pieces[start..end] + [Piece { word, part: :upper(cut) }])
       pieces[end] = Piece { word, part: :lower(cut) }
     } else {
-      while start + 1 < end < words.size and avoided.has(words[end].place) { end -= 1 }
+      while start + 1 < end < words.size and avoided.has(words[end].place) {
+        invariant start < end <= words.size and fits(pieces[start..end], side, ems)
+
+        prove width(pieces[end - 1], side) >= 0
+        prove pieces[start..end] == pieces[start..end - 1] + [pieces[end - 1]]
+        end -= 1
+      }
+
+      proof words_on_a_run(pieces, words, start, end)
       lines.push(pieces[start..end].list())
     }
 
@@ -100,6 +145,20 @@ fn break_lines(
   }
 
   lines
+}
+
+// By induction on the run's length.
+proof fn words_on_a_run(pieces: [Piece], words: [Word], start: Size, end: Size) {
+  require start < end <= words.size == pieces.size
+  require every i in start..end {
+    pieces[i].word == words[i] and (i == start or pieces[i].begins_word())
+  }
+
+  claim words_on(pieces[start..end]) == words[start + Int(not pieces[start].begins_word())..end]
+  decreases end
+
+  if end > start + 1 { words_on_a_run(pieces, words, start, end - 1) }
+  prove pieces[start..end] == pieces[start..end - 1] + [pieces[end - 1]]
 }
 
 fn last_that_fits(cuts: [Size], word: Word, side: Side, room: Int) -> Size? {
@@ -115,6 +174,41 @@ spec fn keeps_clear(lines: [Line], avoided: [Size]) -> Bool {
         or lines[i - 1].size == 1
         or line[0].part is :lower(_)
         or not avoided.has(line[0].word.place))
+  }
+}
+
+// A line that's a single word, or the rest of one, can't be broken any earlier.
+spec fn fits(line: [Piece], side: Side, ems: Int) -> Bool {
+  line.size == 1 or line.sum(it => width(it, side)) <= 100 * ems
+}
+
+// An upper half ends its line, and the lower half of the same word, at the same cut, begins the
+// next. There are no other halves.
+spec fn halves_pair_up(lines: [Line]) -> Bool {
+  are_chained(lines) and (lines.is_empty() or ending(lines[lines.size - 1]).part is not :upper(_))
+}
+
+// The same, but that the last line may still be waiting for its lower half.
+spec fn are_chained(lines: [Line]) -> Bool {
+  every i, line in lines {
+    has_halves_just_at_ends(line)
+      and if i == 0 { line[0].part == :whole } else { are_joined(ending(lines[i - 1]), line[0]) }
+  }
+}
+
+spec fn has_halves_just_at_ends(line: [Piece]) -> Bool {
+  line.size > 0 and every at, it in line {
+    (it.part is not :upper(_) or at == line.size - 1) and (it.part is not :lower(_) or at == 0)
+  }
+}
+
+spec fn ending(line: [Piece]) -> Piece { line[line.size - 1] }
+
+spec fn are_joined(last: Piece, next: Piece) -> Bool {
+  if last.part is :upper(cut) {
+    next.word == last.word and next.part == :lower(cut)
+  } else {
+    next.part == :whole
   }
 }
 
@@ -140,6 +234,22 @@ pub proof fn copies_break_at_different_words(paper: Paper, article: Article) {
       printed[i][0].word.place != typed[0].word.place
         or printed[i][0].part is :lower(_)
         or printed[i - 1].size == 1
+    }
+  }
+}
+
+pub proof fn no_line_runs_past_its_margin(paper: Paper, article: Article, side: Side) {
+  claim every line in paper.lines(article, side) { fits(line, side, paper.ems(side)) }
+}
+
+// Each word begins just once, so one that's in two halves is in no more.
+pub proof fn words_are_divided_fairly(paper: Paper, article: Article, side: Side) {
+  claim halves_pair_up(paper.lines(article, side))
+  claim every line in paper.lines(article, side) {
+    every it in line {
+      if it.part is :upper(cut) {
+        side == :right and paper.divides_words and division.is_fair_cut(it.word, cut, article)
+      }
     }
   }
 }

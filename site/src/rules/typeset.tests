@@ -154,7 +154,7 @@ fn entries(article: Article) -> List<Entry> {
 }
 
 // A line is measured with a space after it.
-fn fits(paper: Paper, line: Str) -> Bool {
+fn has_room_for(paper: Paper, line: Str) -> Bool {
   "{line} ".bytes.sum(it => Int(printed_letter_width(it))) <= 100 * paper.printed_ems
 }
 
@@ -163,10 +163,10 @@ fn print_slowly(paper: Paper, article: Article) -> List<Text> {
   var rest = entries(article), lines = List<Text>()
   while not rest.is_empty() {
     var count = rest.size
-    while not fits(paper, joined(rest[..count])) { count -= 1 }
+    while not has_room_for(paper, joined(rest[..count])) { count -= 1 }
     line = joined(rest[..count])
     if count < rest.size {
-      if rest[count].halves.last_where(it => fits(paper, "{line} {it.0}-"))
+      if rest[count].halves.last_where(it => has_room_for(paper, "{line} {it.0}-"))
           is some((upper, lower)) {
         lines.push("{line} {upper}-")
         rest = [Entry { text: lower, place: rest[count].place }] + rest[count + 1..]
