@@ -158,7 +158,6 @@ proof fn words_on_a_run(pieces: [Piece], words: [Word], start: Size, end: Size) 
   decreases end
 
   if end > start + 1 { words_on_a_run(pieces, words, start, end - 1) }
-  prove pieces[start..end] == pieces[start..end - 1] + [pieces[end - 1]]
 }
 
 fn last_that_fits(cuts: [Size], word: Word, side: Side, room: Int) -> Size? {
