@@ -53,6 +53,15 @@ test "a draft that was saved keeps its printed lines, and so do its corrections"
   expect lines_shown(tab, "right", 2) == lines
 }
 
+test "after an old save, the next draft or exercise is set on new paper" {
+  tab = open_saved(each(review_2, exercise_review_5))
+  expect not saved_text(tab).contains(`"paper":"new_wide"`)
+  tab.click("Carry on")
+  expect saved_text(tab).contains(`"paper":"new_wide"`)
+}
+
+fn saved_text(tab: BrowserTab) -> Text { tab.stored(:local, "summit") else panic("it's saved") }
+
 test "an exercise that was saved keeps its lines, mark and hint, and its lesson can be finished" {
   tab = open_saved(exercise_4)
   expect tab.is_visible("Exercise 4 of 10") and tab.is_disabled("Ask the tutor")

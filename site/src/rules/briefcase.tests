@@ -1,7 +1,10 @@
+import ./article { Article }
 import ./clauses
 import ./dossier { Dossier }
+import ./draft { Passage }
 import ./marking { Mark }
 import ./puns
+import ./samples
 import ./slips
 import ./subject { Subject }
 import ./summit { Pace }
@@ -80,6 +83,13 @@ test "a summit that has been changed is refused, even if it could be played" {
   text = packed_second_draft()
   expect text.contains(found) and unpack(text) is not none
   expect unpack(text.replace(found, changed)) is none
+}
+
+test "the seal covers where a word was divided" {
+  article = Article("Any gull in flight above the ferry is a passenger, and owes 16 pence.")
+  passages = [Passage { ..samples.grazing([]), article }]
+  expect line_lengths(Draft { paper: :new_narrow, passages }) == " 6 6 2 10-6 5"
+  expect line_lengths(Draft { paper: :old_narrow, passages }) == " 6 6 2 9 5"
 }
 
 test "the first 24 clauses have just the puns that they had, so a review that was saved still opens" {
