@@ -36,7 +36,7 @@ Bleat's typist never divides a word.
 - **A divided word is still one word.** Picking either half marks both, as one mark, and the tutor
   and the corrections treat both alike. The arrows stop on it once, at its upper half, where a screen
   reader gets it whole.
-- **A hyphen gives nothing away.** A word that has lost a letter is divided where the agreed word
+- **A hyphen doesn't vouch for the spelling.** A word that has lost a letter is divided where the agreed word
   would be, so long as it still has enough letters.
 - **A slip in a divided word** is at the end of a line if it's in the upper half, and at the start of
   one if it's in the lower, as a comma always is.
@@ -106,7 +106,8 @@ It's reached from the first screen and the closing screen.
   the word before or after it. Swapped digits have to be marked on the number.
 - Dropped words are a fifth kind of alteration, which the brief doesn't list.
 - A position on a line is the third of the line that the word is in, in the copy that has the slip.
-  A line's first word is always at its start, and otherwise its last is always at its end.
+  A line's first word is always at its start, and otherwise its last is always at its end. Half of
+  a divided word counts as a word there.
 
 ## The rules that it keeps
 
@@ -115,15 +116,17 @@ It's reached from the first screen and the closing screen.
 | The copies differ by exactly the recorded alterations | An article's copies differ at a word just if an alteration is recorded there, and each slip is, to the letter, the edit that its name says. Alterations can't cancel out, so the whole texts agree just if there are none. | That the copies are no fewer edits apart than were recorded, by a textbook edit distance. That alterations fall in both copies, and all through the text. |
 | Some pairs have none | Each draft is dealt with as many alterations as were planned. In a summit that's played out, the first pair of copies differs and some later pair reads alike. | That any draft but the first may be the clean one. |
 | Dealing never hangs | Opening a summit and dealing a draft always end. Dealing panics if the draft has no room for an alteration, which is checked on every call. | That every stock clause has room, so that it never does. |
-| Line breaks and spacing never count | An article keeps the words of its text, and nothing else. Breaking a copy into lines loses, repeats, moves and changes no word, and each word carries its true place. | That the page draws those lines, and that they fit. |
-| The copies can't be matched by shape | No printed line but the first begins at the same word as a typed one, unless the line above it is a single word. | That this exception doesn't arise in the drafts that are dealt. |
+| Line breaks and spacing never count | An article keeps the words of its text, and nothing else. Breaking a copy into lines loses, repeats, moves and changes no word, and each word carries its true place. A divided word's halves spell it, and add only the hyphen. | That the page draws those lines, and that either half takes the word's mark. |
+| No line runs past its margin | By the game's table of letter widths, every line fits, hyphen included, unless it's a single word or the rest of one. | That no stock word is too wide for a line, and that the lines fit their sheets in Chromium. |
+| A word is divided once at most | A divided word ends one line and begins the next, and is nowhere else. It has six letters or more, with at least two above and three below, so it's never a number. It's never an article's last word, or in the typed copy. | That the printer divides whenever he can, at the last of his dictionary's breaks that fits, in misprints too. That every long word is in that dictionary. Its syllables were written by hand, and haven't been checked against a published one. |
+| The copies can't be matched by shape | No printed line but the first begins at the start of a word that begins a typed one, unless the line above it is a single word. | That this exception doesn't arise in the drafts that are dealt. |
 | Either copy earns the same credit | Moving any marks to the same place in the other copy changes no figure in the score. | That a click marks the word that was clicked. |
 | A deletion can be marked from either side | Each copy's lines have a word on each side of every alteration. Both catch a dropped letter, a dropped word or a doubled word. A comma is caught from the word before or after it, and swapped digits from the number alone. | The same, by clicking on the page. |
 | Judging is fair | An alteration is caught just if there's a mark on one of those words or on itself, and is otherwise missed. One mark catches one at most. Every other marked word is one false alarm, and the copies agree on it. Making or rubbing out a mark changes no other. | That the page passes the marks and the time to the desk. |
 | The score is right | It counts every alteration once, and a draft's points are exactly as given below. Signing pays just if the copies read alike. | The summit's totals and the posting. That the clock runs for just the time that the copies are in sight, and that nothing counts once it's up. |
 | A summit outlasts a reload | What's set aside to be saved is the whole summit, unchanged, except that a running clock is a quarter of a second short. Nothing is set aside once it's over. Whatever text is read, a draft that comes back differs by just its recorded alterations, and each earlier score counts every alteration once. That rests on checks that are made on every read. | That the text reads back as what was saved, and that damaged text is refused. That the page saves at every step, and adds to the dossier once. Two tabs, storage that's full, and asking before abandoning. |
 | A best score is kept | Recording a score keeps the higher of it and that pace's best, and changes no other pace's. | That it's recorded when the last draft is in, and saved. |
-| Later drafts favor what you overlook | Handing in gives one sighting of each alteration, with its kind, its position and whether it was missed. In a dossier of up to 60, a miss in place of a catch raises the weights of its kind and position, and no others. What's always missed weighs at least twice what never is, and no weight is zero. Kinds and positions are raffled with as many tickets as their weights. | Working out which third of a line a word is in. That the sightings are saved, that the saved dossier reaches the typists, that they plant what they drew, and that the drafts that are dealt really lean its way. |
+| Later drafts favor what you overlook | Handing in gives one sighting of each alteration, with its kind, its position and whether it was missed. In a dossier of up to 60, a miss in place of a catch raises the weights of its kind and position, and no others. What's always missed weighs at least twice what never is, and no weight is zero. Kinds and positions are raffled with as many tickets as their weights. | Working out which third of a line a word is in, and which half of a divided word has the slip. That the sightings are saved, that the saved dossier reaches the typists, that they plant what they drew, and that the drafts that are dealt really lean its way. |
 | You're told what you overlook | The kind and the position that are named as weak have been missed, and have better odds than the average. If there's any such, the one with the best odds is named. | That the page puts them into words, and says "no weakness" just if the dossier has no miss. |
 | Each miss comes back as an incident | There's exactly one incident for each miss, with its article and topic, and none for anything else. | What the stories say, their order, that each of them can happen, and the paper and the strait that show them. |
 | An exercise fits its subject | Its copies agree, or differ by exactly one recorded alteration, of the chosen kind and in the chosen position on its paper. That goes for one that's read back from storage too, by checks on every read. Setting one always ends, and panics if no clause has room, which is checked on every call. | Working out which third of a line a word is in. That every subject has room on both papers, so that it never panics. That what's left open follows the dossier's odds, and that alterations fall in both copies. That the page passes on the subject that was picked. |
@@ -140,7 +143,8 @@ What the page shows is only tested. Those tests play as a person would: they rea
 the screen, work out the differences for themselves, and compare the scores, corrections and charts
 with that. site/src/referee.tests marks on and around every kind of alteration, in each copy.
 site/src/game.tests checks the clock against a stopwatch, with ticks that come on time, late or never.
-site/src/old_saves.tests opens summits that were saved before there was a night school.
+site/src/old_saves.tests opens summits and lessons that older versions of the game saved.
+site/src/rules/typeset.tests compares each clause's printed lines with a slow printer's.
 
 ## Other things that you'd notice
 
@@ -164,9 +168,10 @@ site/src/old_saves.tests opens summits that were saved before there was a night 
 
 site/src/rules has the rules, with no vars or views. Start at article.stet, then marking.stet and
 draft.stet. Night school is in exercise.stet, lesson.stet and report_card.stet. The jokes are in
-clauses.stet, puns.stet and incidents.stet. site/src/game.stet has the state and the clock, and saves
-the summit or the lesson as briefcase.stet packs it. site/src/views has the screens, each with its
-style sheet and tests.
+clauses.stet, puns.stet and incidents.stet. typeset.stet breaks the lines, and division.stet says where
+a word may be divided. A new clause's long words go in syllables.stet. site/src/game.stet has the state
+and the clock, and saves the summit or the lesson as briefcase.stet packs it. site/src/views has the
+screens, each with its style sheet and tests.
 
 Of Stet's parts, it uses the look, icons, dialog, shortcuts, list_keys and data_table. It leaves
 diff_view, which lays out a diff of its own, because the corrections have to be on the very lines
