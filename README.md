@@ -111,37 +111,45 @@ It's reached from the first screen and the closing screen.
 
 ## The rules that it keeps
 
+The proofs are about the rules in site/src/rules. These gaps apply to the whole table:
+
+- **Nothing that the page does is proved.** That it draws what the rules give it, and passes on your
+  clicks, your choices and the time, is only tested. So are the clock, saving, reloads and two tabs.
+  Two tabs that act within milliseconds can still get a draft or an exercise handed in twice.
+- **Measuring a line is only tested.** The proofs take the game's word for how wide a word is, which
+  third of its line it's in, which half of a divided word has the slip, and whether a doubled word
+  straddles a line break.
+- **The proofs don't rule out a panic,** which stops what the game was doing. They also take the
+  random numbers to be fair.
+
 | Rule | Proved | Only tested |
 |-|-|-|
-| The copies differ by exactly the recorded alterations | An article's copies differ at a word just if an alteration is recorded there, and each slip is, to the letter, the edit that its name says. Alterations can't cancel out, so the whole texts agree just if there are none. | That the copies are no fewer edits apart than were recorded, by a textbook edit distance. That alterations fall in both copies, and all through the text. |
-| Some pairs have none | Each draft is dealt with as many alterations as were planned. In a summit that's played out, the first pair of copies differs and some later pair reads alike. | That any draft but the first may be the clean one. |
-| Dealing never hangs | Opening a summit and dealing a draft always end. Dealing panics if the draft has no room for an alteration, which is checked on every call. | That every stock clause has room, so that it never does. |
-| Line breaks and spacing never count | An article keeps the words of its text, and nothing else. Breaking a copy into lines loses, repeats, moves and changes no word, and each word carries its true place. A divided word's halves spell it, and add only the hyphen. | That the page draws those lines, and that either half takes the word's mark. |
-| No line runs past its margin | By the game's table of letter widths, every line fits, hyphen included, unless it's a single word or the rest of one. | That no stock word is too wide for a line, and that the lines fit their sheets in Chromium. |
-| A word is divided once at most | A divided word ends one line and begins the next, and is nowhere else. It has six letters or more, with at least two above and three below, so it's never a number. It's never an article's last word, or in the typed copy. | That the printer divides whenever he can, at the last of his dictionary's breaks that fits, in misprints too. That every long word is in that dictionary. Its syllables were written by hand, and haven't been checked against a published one. |
-| The copies can't be matched by shape | No printed line but the first begins at the start of a word that begins a typed one, unless the line above it is a single word. | That this exception doesn't arise in the drafts that are dealt. |
-| Either copy earns the same credit | Moving any marks to the same place in the other copy changes no figure in the score. | That a click marks the word that was clicked. |
-| A deletion can be marked from either side | Each copy's lines have a word on each side of every alteration. Both catch a dropped letter, a dropped word or a doubled word. A comma is caught from the word before or after it, and swapped digits from the number alone. | The same, by clicking on the page. |
-| Judging is fair | An alteration is caught just if there's a mark on one of those words or on itself, and is otherwise missed. One mark catches one at most. Every other marked word is one false alarm, and the copies agree on it. Making or rubbing out a mark changes no other. | That the page passes the marks and the time to the desk. |
-| The score is right | It counts every alteration once, and a draft's points are exactly as given below. Signing pays just if the copies read alike. | The summit's totals and the posting. That the clock runs for just the time that the copies are in sight, and that nothing counts once it's up. |
-| A summit outlasts a reload | What's set aside to be saved is the whole summit, unchanged, except that a running clock is a quarter of a second short. Nothing is set aside once it's over. Whatever text is read, a draft that comes back differs by just its recorded alterations, and each earlier score counts every alteration once. That rests on checks that are made on every read. | That the text reads back as what was saved, and that damaged text is refused. That the page saves at every step, and adds to the dossier once. Two tabs, storage that's full, and asking before abandoning. |
-| A best score is kept | Recording a score keeps the higher of it and that pace's best, and changes no other pace's. | That it's recorded when the last draft is in, and saved. |
-| Later drafts favor what you overlook | Handing in gives one sighting of each alteration, with its kind, its position and whether it was missed. In a dossier of up to 60, a miss in place of a catch raises the weights of its kind and position, and no others. What's always missed weighs at least twice what never is, and no weight is zero. Kinds and positions are raffled with as many tickets as their weights. | Working out which third of a line a word is in, and which half of a divided word has the slip. That the sightings are saved, that the saved dossier reaches the typists, that they plant what they drew, and that the drafts that are dealt really lean its way. |
-| You're told what you overlook | The kind and the position that are named as weak have been missed, and have better odds than the average. If there's any such, the one with the best odds is named. | That the page puts them into words, and says "no weakness" just if the dossier has no miss. |
-| Each miss comes back as an incident | There's exactly one incident for each miss, with its article and topic, and none for anything else. | What the stories say, their order, that each of them can happen, and the paper and the strait that show them. |
-| An exercise fits its subject | Its copies agree, or differ by exactly one recorded alteration, of the chosen kind and in the chosen position on its paper. That goes for one that's read back from storage too, by checks on every read. Setting one always ends, and panics if no clause has room, which is checked on every call. | Working out which third of a line a word is in. That every subject has room on both papers, so that it never panics. That what's left open follows the dossier's odds, and that alterations fall in both copies. That the page passes on the subject that was picked. |
-| A lesson is fair | A finished lesson had ten exercises, no clause twice, and two to four clean pairs. On doubled words at the end of a line, at least three passed the game's check for straddling. | That this check means a word that ends one line and begins the next. That any of the ten may be clean. |
-| The tutor's hint gives nothing else away | The run is eight words of the agreed text, and holds the alteration and every word that would catch it. From the same aim and the same luck, a clean pair has the same agreed words and run as an altered one. Asking keeps the marks, asking again gives the same run, and marking never takes the hint back. | That the alteration's place in the run varies, and that clean pairs are aimed as the others are. The dimming, and what the tutor says. |
-| The grade is right | An exercise earns one just if it has no miss and no false alarm, a half in its place if the tutor was asked, and otherwise nothing. It's handed in as it lay, and only once. | Adding up the ten, and all that the last screen shows. |
-| Each finished lesson puts one grade on the card | Recording a finished lesson adds its grade after that subject's last four, and changes no other subject's. Recording one that's unfinished, or is on the card already, changes nothing. | That the page records it when the tenth exercise is in, saves it and charts it. Reloads, two tabs, storage that's full, and asking before leaving. |
-| The typists never hear of school | | That a lesson in each subject leaves the dossier, the bests and the pace as they were. |
+| The copies differ by exactly the recorded alterations | The copies differ at every word that has a recorded alteration, and at no other. Each alteration is, to the letter, the edit that its name says. Alterations can't cancel out. | That fewer edits couldn't explain the differences. That alterations fall in both copies, and all through the text. |
+| Some pairs have none | In every finished summit, the first pair of copies differs, and at least one later pair agrees. | That any draft but the first may be the clean one. |
+| Dealing never hangs | Dealing a draft or an exercise always ends. It panics if there's no room for an alteration, which is checked on every call. | That there's always room, in every clause and for every subject, so that it never panics. |
+| Line breaks and spacing never count | An article is just its words, with no spaces or line breaks. Breaking it into lines loses, repeats, moves and changes no word. A divided word's halves spell it, and add only the hyphen. | That either half takes the word's mark. |
+| No line runs past its margin | Every line fits as the game measures it, unless it's a single word or the rest of one. | That the measure counts the hyphen, that no word is too wide for a line, and that the lines fit their sheets in Chromium. |
+| A word is divided once at most | A divided word ends one line and begins the next. It has six letters or more, with at least two above and three below. It's never a number, an article's last word, or in the typed copy. | That the printer divides whenever he can, at the last break in his dictionary that fits, in misprints too. That every long word is in that dictionary. Its syllables were written by hand, and haven't been checked against a published one. |
+| The copies can't be matched by shape | After the first line, the two copies never begin a line at the same place, unless the printed line above is a single word. A printed line may begin inside the word that begins a typed one. | That no printed line in a dealt draft needs that exception. |
+| Either copy earns the same credit | Moving any marks to the same place in the other copy changes no figure in the score. | |
+| A deletion can be marked from either side | In both copies, every alteration has a word on each side. Either one catches a dropped letter, a dropped word or a doubled word. A comma is caught from the word before or after it, and swapped digits from the number alone. | |
+| Judging is fair | An alteration is caught if it, or one of those words, is marked. Otherwise it's missed. One mark catches one at most. Any other marked word is one false alarm, and is the same in both copies. Making or rubbing out a mark changes no other. | |
+| The score is right | A draft's score counts each of its alterations once, and its points are exactly as given below. Signing pays when the copies agree, and at no other time. | The summit's totals, and the posting that they earn. That the clock runs only while the copies are in sight, and that nothing counts once time is up. |
+| A summit outlasts a reload | An unfinished summit is handed over for saving unchanged, except that a running clock loses a quarter of a second. A closed one isn't handed over. Every read checks that the copies differ by just their recorded alterations, and that each earlier score counts every alteration once. | That the summit comes back at all, and as it was. That a damaged save is refused. That each draft is added to the dossier once. |
+| A best score is kept | Recording a score keeps the higher of it and that pace's best, and changes no other pace's. | That it's recorded when the last draft is in. |
+| Later drafts favor what you overlook | Handing in a draft reports each alteration once, with its kind, its position and whether you missed it. The typists draw a kind and a position in proportion to their weights, and no weight is zero. A miss in place of a catch raises the weights of its kind and position, and no others. What you always miss weighs at least twice what you never miss. | That those reports reach the dossier, and the dossier reaches the typists. That they make the slip that they drew, so that the drafts really do lean that way. |
+| You're told what you overlook | A weak spot is a kind or a position that you've missed, and that the typists favor more than the average. If you have any, the one that they favor most is named. Nothing else is. | The wording, and that "no weakness" is said only when the dossier has no miss. |
+| Each miss comes back as an incident | A draft or an exercise has exactly one incident for each miss, with the right article and topic, and none for anything else. | What the stories say, their order, and that each can happen. The list of them at the end of a lesson. |
+| An exercise fits its subject | Its copies agree, or differ by exactly one recorded alteration, of the chosen kind and in the chosen position. A saved exercise is checked for this on every read. | That what's left open follows the dossier's odds, and that alterations fall in both copies. |
+| A lesson is fair | A finished lesson had ten exercises, no clause twice, and two to four clean pairs. On doubled words at the end of a line, at least three straddled a line break. | That any of the ten may be clean. |
+| The tutor's hint gives nothing else away | The run is eight words of the agreed text, and holds the alteration and every word that would catch it. Given the same kind, position and random numbers, a clean pair gets the same agreed words and the same run as an altered one. Asking keeps your marks, asking again gives the same run, and marking never takes the hint back. | That clean pairs are set around the same kinds and positions as the others, without which the run could give them away. That the alteration's place in the run varies. |
+| The grade is right | An exercise with no miss and no false alarm earns one, or a half if the tutor was asked. Any other earns nothing. Handing in keeps its marks and its hint as they were, and handing in again does nothing. | Adding up the ten. |
+| Each finished lesson puts one grade on the card | Recording a finished lesson adds its grade after that subject's last four, and changes no other subject's. Recording one that's unfinished, or is on the card already, changes nothing. | That it's recorded when the tenth exercise is in. |
+| The typists never hear of school | | That a lesson in each subject leaves the dossier, the best scores and the pace as they were. |
 
-The proofs are about the rules in site/src/rules. Apart from those that dealing ends, they're
-about calls that return, and don't rule out a panic. They take the random numbers to be fair.
-
-What the page shows is only tested. Those tests play as a person would: they read both copies off
-the screen, work out the differences for themselves, and compare the scores, corrections and charts
-with that. site/src/referee.tests marks on and around every kind of alteration, in each copy.
+The page's tests play as a person would: they read both copies off the screen, work out the
+differences for themselves, and compare the scores, corrections and charts with that.
+site/src/referee.tests marks on and around every kind of alteration, in each copy.
 site/src/game.tests checks the clock against a stopwatch, with ticks that come on time, late or never.
 site/src/old_saves.tests opens summits and lessons that older versions of the game saved.
 site/src/rules/typeset.tests compares each clause's printed lines with a slow printer's.
