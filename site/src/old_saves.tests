@@ -1,5 +1,5 @@
 // What older games saved still opens. They wrote old_saves/: the summits before there was a night
-// school, and the lessons before the printer divided words.
+// school, the lessons before the printer divided words, and the misprints before any was barred.
 import test_tabs { BrowserTab, css, open_blank_tab }
 import ./player { clock, differences, is_in_recess, lines_shown, mark_all, points, submit, word_at }
 import ./pupil { finish, get_right, grade }
@@ -10,6 +10,8 @@ const review_2: Str = embed "old_saves/review_2.json"
 const draft_3: Str = embed "old_saves/draft_3.json"
 const exercise_4: Str = embed "old_saves/exercise_4.json"
 const exercise_review_5: Str = embed "old_saves/exercise_review_5.json"
+const barred_misprint: Str = embed "old_saves/barred_misprint.json"
+const harmless_misprint: Str = embed "old_saves/harmless_misprint.json"
 
 fn open_saved(saved: Str) -> BrowserTab {
   tab = open_blank_tab()
@@ -88,4 +90,12 @@ test "a lesson that was saved in a review comes back to it, on the same lines" {
   expect lines_shown(tab, "right", 0)
     == "When two ferries meet, the more melancholy boat shall / "
       + "give way, sound its horn 59 times, and apologize in / writing on Form 401."
+}
+
+test "a save with an obscene misprint is dropped, and one with another in the same word opens" {
+  tab = open_saved(barred_misprint)
+  expect tab.is_visible("Open the summit")
+  tab.store(:local, "summit", harmless_misprint)
+  tab.reload()
+  expect lines_shown(tab, "right", 0).starts_with("An octopus couns as four anglers")
 }

@@ -104,3 +104,16 @@ test "a step that comes twice, or at the wrong stage, does nothing" {
 
   expect lesson.stage is :over and not lesson.hand_in()
 }
+
+// The first exercise from each of these seeds once had “count”, “counts” or “counted” without its
+// o.
+test "a lesson on dropped letters is dealt in full, with no obscenity" {
+  subject = Subject { kind: :dropped_letter }
+  lesson = signed_unread(each(1288, 360, 828), subject, [Paper.new_wide].repeat(10))
+  expect_true_to(subject, lesson)
+  for exercise in lesson.handed_in {
+    for side in article.Side.all {
+      expect not exercise.passage().article.words(side).any(it => it.text.starts_with("cunt"))
+    }
+  }
+}
