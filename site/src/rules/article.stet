@@ -118,6 +118,13 @@ pub proof fn copies_differ_just_where_recorded(article: Article, place: Size) {
     == article.alterations.any(it => it.place == place)
 }
 
+// However an article was dealt or saved, a barred word can only come from the agreed text.
+pub proof fn no_typist_makes_a_barred_word(article: Article, side: Side) {
+  claim every word in article.words(side) {
+    if slips.is_barred(word.text) { word.text == article.agreed[word.place] }
+  }
+}
+
 // No two alterations can hide each other, so the copies read alike only if there are none.
 pub proof fn copies_agree_just_if_unaltered(article: Article, from: Size) {
   claim (article.text_from(:left, from) == article.text_from(:right, from))

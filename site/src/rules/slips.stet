@@ -118,6 +118,11 @@ const punctuation = ascii_set(",.")
 
 pub fn bare(word: Str) -> Str { word.trim_end_chars(punctuation) }
 
+// No copy may show one of these. A save that holds one is dropped, so a new entry can cost a save.
+const barred_words: List<Text> = ["cunt", "cunts", "cunted", "hore"]
+
+pub fn is_barred(word: Str) -> Bool { barred_words.has(bare(word).lower_ascii()) }
+
 // What the typist made of the word, without its punctuation.
 pub fn Slip.misprint(self, word: Str) -> Text {
   if @fits(word) { bare(@apply(word).join(" ")) } else { panic("the slip doesn't fit the word") }

@@ -28,6 +28,11 @@ test "a letter is dropped from the inside of a word" {
   expect misprints(:dropped_letter, "1742").is_empty()
 }
 
+test "a word is barred whatever its capitals and punctuation, but not for being inside another" {
+  expect is_barred(each("hore", "Hore", "hore,", "hore."))
+  expect not is_barred(each("shore", "horse", "hose", ""))
+}
+
 test "whatever the word, a slip changes it and is of the kind asked for" (kind: Kind, word: Text) {
   for slip in kind.slips_in(word) {
     expect slip.kind() == kind
