@@ -125,6 +125,7 @@ The proofs are about the rules in site/src/rules. These gaps apply to the whole 
 | Rule | Proved | Only tested |
 |-|-|-|
 | The copies differ by exactly the recorded alterations | The copies differ at every word that has a recorded alteration, and at no other. Each alteration is, to the letter, the edit that its name says. Alterations can't cancel out. | That fewer edits couldn't explain the differences. That alterations fall in both copies, and all through the text. |
+| No copy has a barred word | No alteration makes a word that's on the list. Every read of a save checks this too. | That capitals and punctuation don't hide one. That no clause has one of its own, and no half of a divided word spells one. That the stories and corrections quote only what the copies had. |
 | Some pairs have none | In every finished summit, the first pair of copies differs, and at least one later pair agrees. | That any draft but the first may be the clean one. |
 | Dealing never hangs | Dealing a draft or an exercise always ends. It panics if there's no room for an alteration, which is checked on every call. | That there's always room, in every clause and for every subject, so that it never panics. |
 | Line breaks and spacing never count | An article is just its words, with no spaces or line breaks. Breaking it into lines loses, repeats, moves and changes no word. A divided word's halves spell it, and add only the hyphen. | That either half takes the word's mark. |
@@ -163,6 +164,9 @@ site/src/rules/typeset.tests compares each clause's printed lines with a slow pr
   The review then ignores the pointer for a second, in case a click was on its way to a word.
 - There are 48 clauses, sixteen on each topic, and each has its own incidents.
 - An article's first and last words are never altered.
+- No slip makes a word that's barred as rude, though the same word can still lose its other letters.
+  Readers differ on what's rude, and only the four words on one plain list in slips.stet are barred.
+  A saved summit or lesson that already has one is dropped.
 - Pausing, or leaving the tab, stops the clock and covers the copies.
 - A kind or a position that hasn't come up counts as a quarter missed, so that the typists try
   everything. It can therefore outweigh one that you seldom miss.

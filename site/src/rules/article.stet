@@ -18,6 +18,7 @@ pub data Word { text: Text, place: Size, is_repeat: Bool = false }
 pub const spacing = 3
 
 pub type Article { pub readonly agreed: List<Text>, pub readonly alterations: List<Alteration> }
+  // allow(slow-guard): Each of a few alterations makes two words at most.
   claim every alteration in @alterations { suits(alteration, @agreed) }
   // allow(slow-guard): An article has four alterations at most, and only the game saves one.
   claim every i, a in @alterations {
@@ -27,11 +28,13 @@ pub type Article { pub readonly agreed: List<Text>, pub readonly alterations: Li
 pub Article is Json
 
 // An altered word has a word on each side, from which a deletion can be marked. Neither is the
-// same as it, or nobody could tell which of the two had been doubled or dropped.
+// same as it, or nobody could tell which of the two had been doubled or dropped. What the typist
+// makes of it isn't a barred word.
 fn suits(alteration: Alteration, agreed: [Text]) -> Bool {
   place = alteration.place
   0 < place < agreed.size - 1
     and alteration.slip.fits(agreed[place])
+    and not alteration.slip.apply(agreed[place]).any(it => slips.is_barred(it))
     and agreed[place] != agreed[place - 1]
     and agreed[place] != agreed[place + 1]
 }
@@ -105,6 +108,16 @@ pub fn Article.words(self, side: Side) -> List<Word> {
   var words = List<Word>()
   for place in 0..@agreed.size {
     invariant words.map(word => word.text) + @text_from(side, place) == @text_from(side, 0)
+    invariant every word in words { word.place < place and @has_word(side, word) }
+    invariant every word: Word {
+      if word.place < place and @has_word(side, word) { words.has(word) }
+    }
+
+    invariant every i, a in words {
+      every j, b in words {
+        if i < j { comes_before(a, b) }
+      }
+    }
 
     for i, text in @reading(side, place) { words.push(Word { text, place, is_repeat: i > 0 }) }
   }
