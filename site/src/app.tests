@@ -1,5 +1,5 @@
-import test_tabs { BrowserTab, css, open_blank_tab }
-import ./player { differences, open_summit, submit, skip_to, word_at, words }
+import test_tabs { BrowserTab, css }
+import ./player { differences, open_sized, open_summit, submit, skip_to, word_at, words }
 import ./pupil
 import ./rules/article { Article, Side }
 import ./rules/typeset { Paper }
@@ -23,13 +23,6 @@ test "a mark shows on its own word alone, and a second click rubs it out" {
   tab.click(word)
   expect tab.count(css("[aria-pressed=true]")) == 0
   expect tab.is_visible("They agree: sign")
-}
-
-fn open_sized(width: Int, height: Int) -> BrowserTab {
-  tab = open_blank_tab()
-  tab.resize(width, height)
-  tab.visit("/")
-  tab
 }
 
 fn expect_fit(tab: BrowserTab) {

@@ -1,12 +1,20 @@
 // A player for the page tests. It knows nothing of the game's state, and finds the differences by
 // reading the two copies off the screen.
 import json
-import test_tabs { BrowserTab, css, open_tab, role }
+import test_tabs { BrowserTab, css, open_blank_tab, open_tab, role }
 import ./rules/dossier { Dossier }
 
 pub fn open_summit() -> BrowserTab {
   tab = open_tab("/")
   tab.click("Open the summit")
+  tab
+}
+
+pub fn open_sized(width: Int, height: Int, has_touch: Bool = false) -> BrowserTab {
+  tab = open_blank_tab()
+  if has_touch { tab.add_touch_screen() }
+  tab.resize(width, height)
+  tab.visit("/")
   tab
 }
 
