@@ -1,6 +1,7 @@
 // What's in sight as the page scrolls, and what may move it.
 import test_tabs { BoundingBox, BrowserTab, css, wait }
 import ./player { open_sized, submit }
+import ./pupil
 
 with test_tabs
 
@@ -45,7 +46,6 @@ fn pick_at(tab: BrowserTab, point: (F64, F64), by_finger: Bool) {
     tab.pointer_up()
   }
 
-  wait(1s)
   expect tab.bounding_boxes(css(".line")) == lines
 }
 
@@ -62,5 +62,80 @@ test "a tap on a divided word's lower half, at either edge of the window, doesn'
   for button in ["Send back with 1 mark", "They agree: sign"] {
     pick_at(tab, (middle(half).0, y), true)
     expect tab.is_visible(button)
+    wait(1s)
+  }
+}
+
+type Screen = first | draft | exercise
+
+fn open_screen(screen: Screen, width: Int, height: Int) -> BrowserTab {
+  tab = open_sized(width, height)
+  match screen {
+    :first => {}
+    :draft => go_to_divided_draft(tab)
+    :exercise => {
+      pupil.pick(tab, "Any kind", "Anywhere")
+      tab.click("Begin the lesson")
+    }
+  }
+
+  tab
+}
+
+// The matches that are in the window, and clear of both bars.
+fn in_sight(tab: BrowserTab, selector: Str, height: Int) -> List<BoundingBox> {
+  (top, end) = if tab.count(css("footer")) == 0 {
+    (0.0, F64(height))
+  } else {
+    (top_bar_end(tab), min(tab.bounding_box(css("footer")).y, F64(height)))
+  }
+
+  tab.bounding_boxes(css(selector)).filter(it => it.y > top - 1.0 and bottom(it) < end + 1.0)
+}
+
+const line_ends = ".word:first-child, .word:last-child"
+
+test "no word that's picked moves the page, however far that's scrolled" {
+  set_time_limit(5m)
+
+  (width, height, by_finger) = each((390, 700, true), (844, 390, true), (1280, 600, false))
+  tab = open_screen(:draft, width, height)
+  while not is_at_end(tab, height) {
+    scroll_down(tab, 47.0)
+
+    // These are the words that are nearest each edge, and the halves of divided ones.
+    ends = in_sight(tab, line_ends, height).sorted_by(it => it.y)
+    for word in ends[..2] + ends[ends.size - 2..] { pick_at(tab, middle(word), by_finger) }
+  }
+}
+
+fn is_at_end(tab: BrowserTab, height: Int) -> Bool {
+  bottom(tab.bounding_box(css("html"))) < F64(height) + 1.0
+}
+
+// What a mark says in the bar or under the specimen may need more lines, or fewer.
+test "at no width does a first mark move the page, or rubbing it out" {
+  set_time_limit(5m)
+
+  (screen, height) = (each(Screen.all), each(600, 1000))
+  tab = open_screen(screen, 390, height)
+  for width in 280..1400 by 35 {
+    tab.resize(width, height)
+    if screen == :first { tab.hover(css(".specimen p")) } else { scroll_down(tab, 5000.0) }
+    word = in_sight(tab, line_ends, height).last() else panic("the last word is in sight")
+    for _ in 0..2 { pick_at(tab, middle(word), false) }
+  }
+}
+
+test "the keys bring each word that they reach into sight" {
+  set_time_limit(2m)
+
+  (width, height) = each((390, 700), (844, 390), (1280, 600))
+  tab = open_screen(:draft, width, height)
+  for _ in 0..8 {
+    for key in ["tab", "down", "end", "up", "home"] {
+      tab.press(key)
+      expect in_sight(tab, ".word:focus", height).size == 1
+    }
   }
 }
