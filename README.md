@@ -18,6 +18,11 @@ It's written in Stet, whose pages are experimental, and has only been tried in C
     stet test           # runs the tests, some of them in Chromium
     stet release        # writes the site to site/dist
 
+## Reading the copies
+
+- Picking a word by finger or mouse never moves the page, wherever its other half is. The keys bring
+  the word that they reach into sight.
+
 ## The printer divides words
 
 When the next word won't fit on a printed line, Lower Herring's printer divides it if he can. That

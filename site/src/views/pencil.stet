@@ -1,4 +1,5 @@
 // One article in one copy, whose words can be marked by pointer or by keyboard.
+import browser
 import widgets/list_keys
 import ../rules/article { Article, Side }
 import ../rules/division { Piece }
@@ -20,14 +21,18 @@ pub view Markable(
 ) {
   var cursor: Size = 0
   live words = article.words(side)
+  live stops = "#{id} .word:not(.lower-half)"
 
   fn move_cursor(event: KeyEvent) {
     next = cursor_after(event.key, @cursor, paper.lines(article, side)) else return
     event.prevent_default()
-    focus(next)
+    Window.focus_match(@stops, next)
   }
 
-  fn focus(position: Size) { Window.focus_match("#{id} .word:not(.lower-half)", position) }
+  // Unlike the keys, a finger or a mouse never moves the page.
+  fn focus_in_place(position: Size) {
+    document.query_selector_all(@stops)[position].focus(prevent_scroll: true)
+  }
 
   <div id={id} on.keydown={move_cursor(event)}>
     <Lines paper={paper} article={article} side={side}>
@@ -48,7 +53,7 @@ pub view Markable(
           aria-pressed={marks.has(mark)}
           on.focus={@cursor = position}
           on.click={
-            if is_lower_half { focus(position) }
+            if is_lower_half { focus_in_place(position) }
             on.toggle(mark)
           }
         >

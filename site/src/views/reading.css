@@ -14,8 +14,12 @@ footer {
   box-shadow: 0 -1px 0 #ffffff1a;
 }
 
-footer p { color: var(--chalk-faded); }
-.keys { display: block; font-size: 0.8rem; }
+footer p { display: grid; color: var(--chalk-faded); }
+.keys { font-size: 0.8rem; }
+
+/* The bar always has room for either advice, or a mark would change its height and move the page. */
+.advice { grid-area: 1 / 1; align-self: center; }
+
 footer button { flex: none; min-width: 16rem; }
 
 @media (hover: none), (width < 760px) {

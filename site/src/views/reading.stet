@@ -50,12 +50,13 @@ view Copies(desk: Desk, hint: Run? = none, on.toggle: (Size, Mark)) {
 view HandIn(mark_count: Int, is_summit: Bool = false, on.hand_in) {
   <footer>
     <p>
-      if mark_count == 0 {
+      <span class="advice" class.covered={mark_count > 0}>
         "Mark each difference in either copy. If there are none, sign."
-      } else {
+      </span>
+      <span class="advice" class.covered={mark_count == 0}>
         if is_summit { "There may be more. " }
         "Pick a marked word again to rub it out."
-      }
+      </span>
       <span class="keys">
         "Tab and the arrows move · Space marks · Ctrl or ⌘ with Enter hands in"
         if is_summit { " · P pauses" }
