@@ -139,3 +139,33 @@ test "the keys bring each word that they reach into sight" {
     }
   }
 }
+
+fn lines_end(tab: BrowserTab) -> F64 {
+  tab.bounding_boxes(css(".line")).map(bottom).max() else panic("there are lines")
+}
+
+fn is_button_in_sight(tab: BrowserTab, height: Int) -> Bool {
+  tab.bounding_box(css("footer button")).y < F64(height)
+}
+
+test "in a short window, the button isn't in sight until all of Article IV is" {
+  set_time_limit(2m)
+
+  (width, height) = each((1280, 600), (844, 390))
+  tab = open_sized(width, height)
+  go_to_draft(tab, 5)
+  expect not is_button_in_sight(tab, height)
+  while not is_button_in_sight(tab, height) { scroll_down(tab, 10.0) }
+  expect lines_end(tab) <= tab.bounding_box(css("footer")).y
+
+  scroll_down(tab, -5000.0)
+  tab.press("ctrl+enter")
+  expect tab.is_visible("The copies, corrected")
+}
+
+test "in a tall window, all four articles and the button are in sight from the start" {
+  tab = open_sized(1920, 950)
+  go_to_draft(tab, 5)
+  expect in_sight(tab, ".lines", 950).size == 8
+  expect bottom(tab.bounding_box("They agree: sign")) <= 950.0
+}
