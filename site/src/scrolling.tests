@@ -169,3 +169,24 @@ test "in a tall window, all four articles and the button are in sight from the s
   expect in_sight(tab, ".lines", 950).size == 8
   expect bottom(tab.bounding_box("They agree: sign")) <= 950.0
 }
+
+test "in no window is the button in sight while a line is hidden below" {
+  set_time_limit(5m)
+
+  (screen, width) = (each(Screen.draft, Screen.exercise), each(390, 760, 1000, 1920))
+  tab = open_screen(screen, width, 1000)
+  for height in reverse 240..1000 by 40 {
+    tab.resize(width, height)
+    scroll_down(tab, -5000.0)
+    bar = tab.bounding_box(css("footer"))
+    expect lines_end(tab) <= bar.y
+
+    // Beside each other, the copies keep the button in sight if there's room for it under them.
+    if width >= 760 and lines_end(tab) + 32.0 + bar.height <= F64(height) {
+      expect bottom(bar) <= F64(height)
+    }
+
+    scroll_down(tab, F64(height) / 3.0)
+    expect lines_end(tab) <= tab.bounding_box(css("footer")).y
+  }
+}
