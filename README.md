@@ -22,6 +22,9 @@ It's written in Stet, whose pages are experimental, and has only been tried in C
 
 - Picking a word by finger or mouse never moves the page, wherever its other half is. The keys bring
   the word that they reach into sight.
+- The button that signs or sends back follows the last article. It's never in sight while a line is
+  below the window's edge or behind its bar, and it stays in sight where the whole draft fits. Ctrl or
+  ⌘ with Enter hands in from anywhere.
 
 ## The printer divides words
 

@@ -2,6 +2,13 @@ main { flex: 1; }
 .exercise { align-content: center; }
 .covered { visibility: hidden; }
 
+/* The button comes after the last article, so nobody signs with a line still out of sight. To stay
+   in sight, its bar may ride up the rail, which is no longer than what follows the last line: the
+   signatures and the margins, and in an exercise the tutor. */
+.rail { --rise: 5.5rem; margin-top: calc(-1 * var(--rise)); pointer-events: none; }
+.rail::before { content: ""; display: block; height: var(--rise); }
+.exercise + .rail { --rise: 10.4rem; }
+
 footer {
   position: sticky;
   bottom: 0;
@@ -12,6 +19,7 @@ footer {
   padding: 0.75rem var(--gutter);
   background: var(--baize-dark);
   box-shadow: 0 -1px 0 #ffffff1a;
+  pointer-events: auto;
 }
 
 footer p { display: grid; color: var(--chalk-faded); }
@@ -27,8 +35,6 @@ footer button { flex: none; min-width: 16rem; }
 }
 
 @media (width < 760px) {
-  /* The button comes after the last article, so nobody signs with one still out of sight. */
-
   footer {
     position: static;
     flex-direction: column;

@@ -48,28 +48,30 @@ view Copies(desk: Desk, hint: Run? = none, on.toggle: (Size, Mark)) {
 }
 
 view HandIn(mark_count: Int, is_summit: Bool = false, on.hand_in) {
-  <footer>
-    <p>
-      <span class="advice" class.covered={mark_count > 0}>
-        "Mark each difference in either copy. If there are none, sign."
-      </span>
-      <span class="advice" class.covered={mark_count == 0}>
-        if is_summit { "There may be more. " }
-        "Pick a marked word again to rub it out."
-      </span>
-      <span class="keys">
-        "Tab and the arrows move · Space marks · Ctrl or ⌘ with Enter hands in"
-        if is_summit { " · P pauses" }
-      </span>
-    </p>
-    <button class="seal" class.brass={mark_count == 0} on.click={on.hand_in()}>
-      if mark_count == 0 {
-        <Icon name={icons.feather}/> "They agree: sign"
-      } else {
-        <Icon name={icons.undo_2}/> "Send back with {mark_count.with_noun("mark", "marks")}"
-      }
-    </button>
-  </footer>
+  <div class="rail">
+    <footer>
+      <p>
+        <span class="advice" class.covered={mark_count > 0}>
+          "Mark each difference in either copy. If there are none, sign."
+        </span>
+        <span class="advice" class.covered={mark_count == 0}>
+          if is_summit { "There may be more. " }
+          "Pick a marked word again to rub it out."
+        </span>
+        <span class="keys">
+          "Tab and the arrows move · Space marks · Ctrl or ⌘ with Enter hands in"
+          if is_summit { " · P pauses" }
+        </span>
+      </p>
+      <button class="seal" class.brass={mark_count == 0} on.click={on.hand_in()}>
+        if mark_count == 0 {
+          <Icon name={icons.feather}/> "They agree: sign"
+        } else {
+          <Icon name={icons.undo_2}/> "Send back with {mark_count.with_noun("mark", "marks")}"
+        }
+      </button>
+    </footer>
+  </div>
 }
 
 view Recess() {
