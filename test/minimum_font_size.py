@@ -50,10 +50,28 @@ const readLines = () => {
       text: words.map(it => it.textContent).join(" "),
       size: parseFloat(getComputedStyle(words[0]).fontSize),
       fits: [".measure", ".passage, .slip"].every(it => isWithin(line.closest(it))),
+      is_specimen: line.closest(".specimen") != null,
       is_in_reach: 0 <= left && right <= reach,
       scrolls_sideways: reach > document.documentElement.clientWidth,
     };
   });
+};
+
+const isButtonLast = () =>
+  all("footer").every(bar => all(".line").every(line => box(line).bottom <= box(bar).top));
+
+// Marks each word of the last line and rubs it out, at the foot of the page.
+const staysStill = async () => {
+  scrollTo(0, 1e6);
+  const line = all(".line").at(-1);
+  const before = JSON.stringify(box(line));
+  for (const word of all(".word", line).flatMap(it => [it, it])) {
+    word.click();
+    await new Promise(setTimeout);
+    if (JSON.stringify(box(line)) != before) return false;
+  }
+  scrollTo(0, 0);
+  return true;
 };
 """
 
@@ -123,19 +141,29 @@ def browser(minimum):
 
 
 def play(tab, width):
-    """Returns the lines of each draft of a summit, and of its corrected copies."""
-    lines = []
+    """Returns the specimen's lines, then those of a summit and three exercises, as they're read
+    and as they're corrected."""
     tab.open(width)
-    tab.press("Open the summit")
-    for _ in range(6):
-        for label in ["They agree: sign", "Carry on"]:
-            lines += tab.run("readLines()")
+    lines = read(tab, width)
+    for buttons, count in [(["Open the summit"], 6), (["Night school", "Begin the lesson"], 3)]:
+        for label in buttons:
             tab.press(label)
+        for _ in range(count):
+            lines += read(tab, width)
+            tab.press("They agree: sign")
+            lines += tab.run("readLines()")
+            tab.press("Carry on")
     return lines
 
 
-# The widths that are tried with each minimum.
-WINDOWS = {16: [320], 18: [390], 20: [1024], 24: [1280]}
+def read(tab, width):
+    assert tab.run("isButtonLast()"), f"at {width} wide, the button comes before a line"
+    assert tab.run("staysStill()"), f"at {width} wide, a mark moves the page"
+    return tab.run("readLines()")
+
+
+MINIMUMS = [16, 18, 20, 24]
+WIDTHS = [320, 390, 760, 932, 1024, 1280]
 
 # The typed and printed copies' sizes in windows of these widths, with no minimum.
 USUAL_SIZES = {1280: (18.6, 20.1), 1024: (16.0, 17.3), 390: (16.7, 16.7)}
@@ -152,16 +180,16 @@ def main():
     threading.Thread(target=server.serve_forever, daemon=True).start()
 
     with browser(0) as tab:
-        usual = {width: play(tab, width) for width in set().union(*WINDOWS.values())}
+        usual = {width: play(tab, width) for width in WIDTHS}
     for width, lines in usual.items():
         assert not any(it["scrolls_sideways"] for it in lines), f"it scrolls sideways at {width}"
     for width, sizes in USUAL_SIZES.items():
-        found = {round(it["size"], 1) for it in usual[width]}
+        found = {round(it["size"], 1) for it in usual[width] if not it["is_specimen"]}
         assert found == set(sizes), f"the sizes at {width} are {found}"
 
-    for minimum, widths in WINDOWS.items():
+    for minimum in MINIMUMS:
         with browser(minimum) as tab:
-            for width in widths:
+            for width in WIDTHS:
                 lines = play(tab, width)
                 where = f"with a minimum of {minimum} at {width} wide"
                 bad = [it for it in lines if not (it["fits"] and it["is_in_reach"])]
