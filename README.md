@@ -25,6 +25,9 @@ It's written in Stet, whose pages are experimental, and has only been tried in C
 - The button that signs or sends back follows the last article. It's never in sight while a line is
   below the window's edge or behind its bar, and it stays in sight where the whole draft fits. Ctrl or
   ⌘ with Enter hands in from anywhere.
+- With a minimum font size of up to 24 set in the browser, the copies are in type of at least that
+  size, on the same lines and within their margins. The sheets grow to hold them, so the page may
+  scroll sideways. A larger minimum isn't provided for.
 
 ## The printer divides words
 

@@ -7,7 +7,9 @@ header {
   align-items: center;
   padding: 0.5rem var(--gutter);
   background: var(--baize-dark);
-  box-shadow: 0 1px 0 #ffffff1a;
+
+  /* The second shadow carries the bar on over sheets that are wider than the window. */
+  box-shadow: 0 1px 0 #ffffff1a, 90vw 0 var(--baize-dark);
 }
 
 .treaty { flex: 1; min-width: 0; }

@@ -9,7 +9,8 @@ import ../rules/typeset { Line, Paper }
 import ./sheets { Lines }
 
 // Tab stops at one word of the article, and the arrow keys move from there. The upper half of a
-// divided word stands for all of it, so the lower half takes clicks but passes on the focus.
+// divided word stands for all of it, so the lower half takes clicks but passes on the focus. Only
+// the keys ever move the page.
 pub view Markable(
   id: HtmlName,
   paper: Paper,
@@ -21,20 +22,28 @@ pub view Markable(
 ) {
   var cursor: Size = 0
   live words = article.words(side)
-  live stops = "#{id} .word:not(.lower-half)"
 
   fn move_cursor(event: KeyEvent) {
     next = cursor_after(event.key, @cursor, paper.lines(article, side)) else return
     event.prevent_default()
-    Window.focus_match(@stops, next)
+    word_at(next).focus()
+    bring_into_sight(next)
   }
 
-  // Unlike the keys, a finger or a mouse never moves the page.
-  fn focus_in_place(position: Size) {
-    document.query_selector_all(@stops)[position].focus(prevent_scroll: true)
+  fn word_at(position: Size) -> Element {
+    document.query_selector_all("#{id} .word:not(.lower-half)")[position]
   }
 
-  <div id={id} on.keydown={move_cursor(event)}>
+  // The focus alone leaves a word that the side of the window cuts through where it is.
+  fn bring_into_sight(position: Size) {
+    word_at(position).scroll_into_view(block: :nearest, inline: :nearest)
+  }
+
+  <div
+    id={id}
+    on.keydown={move_cursor(event)}
+    on.keyup={if event.key == "Tab" { bring_into_sight(@cursor) }}
+  >
     <Lines paper={paper} article={article} side={side}>
       view piece(piece) {
         (word, is_lower_half) = (piece.word, not piece.begins_word())
@@ -53,7 +62,7 @@ pub view Markable(
           aria-pressed={marks.has(mark)}
           on.focus={@cursor = position}
           on.click={
-            if is_lower_half { focus_in_place(position) }
+            if is_lower_half { word_at(position).focus(prevent_scroll: true) }
             on.toggle(mark)
           }
         >

@@ -25,10 +25,10 @@ footer {
 footer p { display: grid; color: var(--chalk-faded); }
 .keys { font-size: 0.8rem; }
 
-/* The bar always has room for either advice, or a mark would change its height and move the page. */
+/* The bar always has room for either advice and for the button's longest label. Otherwise a mark
+   could change its height, and move the page. */
 .advice { grid-area: 1 / 1; align-self: center; }
-
-footer button { flex: none; min-width: 16rem; }
+footer button { flex: none; min-width: calc(23ch + 4.5rem); }
 
 @media (hover: none), (width < 760px) {
   .keys { display: none; }
@@ -44,5 +44,6 @@ footer button { flex: none; min-width: 16rem; }
   }
 
   footer p { font-size: 0.8rem; text-align: center; }
+  footer button { min-width: 0; }
   .exercise { align-content: start; }
 }

@@ -2,6 +2,7 @@
   display: grid;
   grid-template-columns: 1fr 1fr;
   grid-template-rows: repeat(var(--rows), auto) 1fr;
+  min-width: min-content;
   min-height: min(100dvh - 11.5rem, var(--sheet-height, 32rem));
   column-gap: clamp(0.75rem, 2vw, 1.75rem);
   color: var(--ink);
@@ -11,7 +12,6 @@
   display: grid;
   grid-row: 1 / -1;
   grid-template-rows: subgrid;
-  min-width: 0;
   padding: 1rem clamp(1rem, 3.2vw, 2.5rem) 1rem;
   background: var(--sheet);
   box-shadow: var(--lift);
@@ -33,7 +33,7 @@ h2 small { margin-right: 0.6em; color: inherit; font-size: 0.7rem; font-weight: 
 .left h2 { border-bottom: 2px dashed; color: var(--bleat); }
 .right h2 { border-bottom: 3px double; color: var(--herring); text-align: center; }
 
-.passage { min-width: 0; padding-top: calc(3.2rem / var(--rows)); }
+.passage { padding-top: calc(3.2rem / var(--rows)); }
 
 h3 {
   color: var(--faded-ink);
@@ -51,7 +51,7 @@ h3 span { display: none; }
   grid-row: -2;
   align-self: end;
   justify-self: end;
-  width: 14rem;
+  width: min(14rem, 100%);
   margin-top: 2rem;
   border-top: 1px solid #b9ad90;
   color: var(--faded-ink);
@@ -71,7 +71,14 @@ h3 span { display: none; }
 
 .signature circle { fill: var(--nation); stroke: var(--nation); }
 
-.measure { container-type: inline-size; }
+/* The browser raises this type to any minimum that the player has set. That shows in `lh`, though
+   not in `em`, and the sheet grows to hold a line of that size. */
+.measure {
+  container-type: inline-size;
+  min-width: calc(var(--ems) * 1lh);
+  font-size: 1px;
+  line-height: 1;
+}
 
 /* The line breaker knows the widths of Courier and Times, so another face is scaled to match. */
 .lines { font-size: min(100cqw / var(--ems), 1.5rem); }

@@ -53,8 +53,8 @@ view Signature(side: Side) {
 
 // One article in one copy. The type is scaled to the sheet, so a line never wraps.
 pub view Lines(paper: Paper, article: Article, side: Side, piece: view(Piece)) {
-  <div class="measure">
-    <div class="lines {side.name}" style.--ems={paper.ems(side)}>
+  <div class="measure" style.--ems={paper.ems(side)}>
+    <div class="lines {side.name}">
       for i, line in paper.lines(article, side) key i {
         <div class="line" class.justified={side == :right and paper.is_nearly_full(line)}>
           for it in line key (it.word.place, it.word.is_repeat) { piece(it) }

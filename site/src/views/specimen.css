@@ -9,6 +9,7 @@ h2 { font-size: 0.75rem; font-weight: 400; letter-spacing: 0.14em; text-transfor
 .right h2 { color: var(--herring); font-family: var(--printed); }
 
 p {
+  display: grid;
   min-height: 3em;
   margin-top: 0.3rem;
   font-style: italic;
@@ -16,4 +17,7 @@ p {
   text-wrap: balance;
 }
 
-p.found { color: var(--brass); font-weight: 700; }
+/* There's always room for the longest reply, so that picking a word doesn't move the page. */
+p span { grid-area: 1 / 1; }
+p span:not(.said) { visibility: hidden; }
+.found { color: var(--brass); font-weight: 700; }

@@ -30,14 +30,16 @@ pub view Specimen() {
         />
       </div>
     }
-    <p role="status" class.found={@is_found}>
-      if @picked is none {
+    <p role="status">
+      <span class.said={@picked is none}>
         "Try it. These copies differ: pick the word where they do."
-      } else if @is_found {
+      </span>
+      <span class="found" class.said={@is_found}>
         "One comma! You have saved His Excellency from being eaten."
-      } else {
+      </span>
+      <span class.said={@picked is not none and not @is_found}>
         "Both copies have that. Look again, as the goats are hungry."
-      }
+      </span>
     </p>
   </section>
 }
