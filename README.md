@@ -28,6 +28,8 @@ It's written in Stet, whose pages are experimental, and has only been tried in C
 - With a minimum font size of up to 24 set in the browser, the copies are in type of at least that
   size, on the same lines and within their margins. The sheets grow to hold them, so the page may
   scroll sideways. A larger minimum isn't provided for.
+- A double click on a button that brings up the copies, or any other screen, leaves everything as a
+  single click does.
 
 ## The printer divides words
 

@@ -1,6 +1,8 @@
 // One Comma Apart, a proofreading game. This file chooses the screen.
+import browser
 import widgets/dialog
 import widgets/shortcuts
+import ./double_clicks
 import ./game
 import ./views/bar { Bar, LessonBar }
 import ./views/dismissal { Dismissal }
@@ -47,7 +49,13 @@ view Page() {
     Window.scroll_to("room")
   }
 
-  <div id="room" class="room light" class.night={@is_at_school} on.keydown={press(event)}>
+  <div
+    id="room"
+    class="room light"
+    class.night={@is_at_school}
+    on.keydown={press(event)}
+    on.mount={double_clicks.ignore_strays(element)}
+  >
     match game.business {
       :idle => <Welcome/>
       :summit(summit) => {

@@ -54,6 +54,8 @@ test "from screen to screen, a double click leaves everything as a single click 
   second_word = word_at(tab, "left", 0, 1)
   for key in ["tab", "right", "p"] { tab.press(key) }
   hand.press("Resume", second_word)
+  tab.reload()
+  hand.press("Resume", css("main"))
   hand.sign_all(6, "Next draft", "Close the summit", css(".title"))
   hand.press("Open another summit", css("main"))
   hand.sign_all(6, "Next draft", "Carry on", css(".title"))

@@ -10,8 +10,17 @@ import ./sheets { Sheets }
 import ./tutor { Consultation }
 
 pub view Reading(desk: Desk) {
+  // A draft that comes back in recess can't take the focus until it has been resumed.
+  var has_been_in_sight = not game.is_in_recess
+
+  task note_first_sight {
+    run while not game.is_in_recess
+
+    @has_been_in_sight = true
+  }
+
   // The copies are covered in a recess, since the clock has stopped.
-  <main class.covered={game.is_in_recess} tabindex="-1" autofocus>
+  <main class.covered={game.is_in_recess} tabindex="-1" autofocus={@has_been_in_sight}>
     <Copies desk={desk} on.toggle={game.toggle(value.0, value.1)}/>
   </main>
   <HandIn mark_count={desk.mark_count()} is_summit on.hand_in={game.hand_in()}/>
