@@ -16,6 +16,7 @@ It's written in Stet, whose pages are experimental, and has only been tried in C
     stet run --watch    # serves it at http://127.0.0.1:8080, and needs Node 22.15 or later
     stet prove          # proves the claims
     stet test           # runs the tests, some of them in Chromium
+    stet test --scripts # runs test/ too, which needs Python 3
     stet release        # writes the site to site/dist
 
 ## Reading the copies
@@ -73,7 +74,9 @@ Bleat's typist never divides a word.
   and best scores are unharmed. If the browser won't save, the game still plays, but a reload then
   ends the summit.
 - If the whole browser is killed, it may forget about a minute of saves, and bring back the summit
-  and the dossier as they were then.
+  and the dossier as they were then. That, or full storage, may lose recent best scores and grades too.
+- Two windows that are used within milliseconds may get a draft judged twice, and "Resume" may need a
+  second click while another window's clock runs.
 
 ## Night school
 
@@ -138,11 +141,11 @@ The proofs are about the rules in site/src/rules. These gaps apply to the whole 
 | Rule | Proved | Only tested |
 |-|-|-|
 | The copies differ by exactly the recorded alterations | The copies differ at every word that has a recorded alteration, and at no other. Each alteration is, to the letter, the edit that its name says. Alterations can't cancel out. | That fewer edits couldn't explain the differences. That alterations fall in both copies, and all through the text. |
-| No copy has a barred word | No alteration makes a word that's on the list. Every read of a save checks this too. | That capitals and punctuation don't hide one. That no clause has one of its own, and no half of a divided word spells one. That the stories and corrections quote only what the copies had. |
+| No copy has a barred word | No alteration makes a word that the game takes to be barred. A save is checked for this on every read. | Matching a word against the list, whatever its capitals and punctuation. That no clause has a barred word of its own, and no half of a divided word spells one. That those words can still lose other letters. That stories and corrections quote the misprint that the copy had. |
 | Some pairs have none | In every finished summit, the first pair of copies differs, and at least one later pair agrees. | That any draft but the first may be the clean one. |
 | Dealing never hangs | Dealing a draft or an exercise always ends. It panics if there's no room for an alteration, which is checked on every call. | That there's always room, in every clause and for every subject, so that it never panics. |
 | Line breaks and spacing never count | An article is just its words, with no spaces or line breaks. Breaking it into lines loses, repeats, moves and changes no word. A divided word's halves spell it, and add only the hyphen. | That either half takes the word's mark. |
-| No line runs past its margin | Every line fits as the game measures it, unless it's a single word or the rest of one. | That the measure counts the hyphen, that no word is too wide for a line, and that the lines fit their sheets in Chromium. |
+| No line runs past its margin | Every line fits as the game measures it, unless it's a single word or the rest of one. | That the measure counts the hyphen, that no word is too wide for a line, and that the lines fit their sheets in Chromium, with or without a minimum font size. |
 | A word is divided once at most | A divided word ends one line and begins the next. It has six letters or more, with at least two above and three below. It's never a number, an article's last word, or in the typed copy. | That the printer divides whenever he can, at the last break in his dictionary that fits, in misprints too. That every long word is in that dictionary. Its syllables were written by hand, and haven't been checked against a published one. |
 | The copies can't be matched by shape | After the first line, the two copies never begin a line at the same place, unless the printed line above is a single word. A printed line may begin inside the word that begins a typed one. | That no printed line in a dealt draft needs that exception. |
 | Either copy earns the same credit | Moving any marks to the same place in the other copy changes no figure in the score. | |
@@ -159,6 +162,8 @@ The proofs are about the rules in site/src/rules. These gaps apply to the whole 
 | The tutor's hint gives nothing else away | The run is eight words of the agreed text, and holds the alteration and every word that would catch it. Given the same kind, position and random numbers, a clean pair gets the same agreed words and the same run as an altered one. Asking keeps your marks, asking again gives the same run, and marking never takes the hint back. | That clean pairs are set around the same kinds and positions as the others, without which the run could give them away. That the alteration's place in the run varies. |
 | The grade is right | An exercise with no miss and no false alarm earns one, or a half if the tutor was asked. Any other earns nothing. Handing in keeps its marks and its hint as they were, and handing in again does nothing. | Adding up the ten. |
 | Each finished lesson puts one grade on the card | Recording a finished lesson adds its grade after that subject's last four, and changes no other subject's. Recording one that's unfinished, or is on the card already, changes nothing. | That it's recorded when the tenth exercise is in. |
+| Picking a word never moves the page | | By finger and mouse, near each edge and at widths from 280 to 1,365. |
+| The button waits for the last line | | In drafts and exercises, in windows from 240 to 960 high. |
 | The typists never hear of school | | That a lesson in each subject leaves the dossier, the best scores and the pace as they were. |
 
 The page's tests play as a person would: they read both copies off the screen, work out the
@@ -167,6 +172,8 @@ site/src/referee.tests marks on and around every kind of alteration, in each cop
 site/src/game.tests checks the clock against a stopwatch, with ticks that come on time, late or never.
 site/src/old_saves.tests opens summits and lessons that older versions of the game saved.
 site/src/rules/typeset.tests compares each clause's printed lines with a slow printer's.
+site/src/double_clicks.tests plays from screen to screen by single clicks and by double ones.
+test/minimum_font_size.py plays with minimum font sizes from 16 to 24, which a page test can't set.
 
 ## Other things that you'd notice
 
@@ -175,6 +182,7 @@ site/src/rules/typeset.tests compares each clause's printed lines with a slow pr
   alteration, or on one innocent word, count once.
 - When time runs out, your marks are judged as they stand. A clean pair isn't signed for you.
   The review then ignores the pointer for a second, in case a click was on its way to a word.
+  It doesn't ignore the keys, so any that are pressed as time runs out can skip the review.
 - There are 48 clauses, sixteen on each topic, and each has its own incidents.
 - An article's first and last words are never altered.
 - No slip makes a word that's barred as rude, though the same word can still lose its other letters.
@@ -188,6 +196,9 @@ site/src/rules/typeset.tests compares each clause's printed lines with a slow pr
   and after 100 tries they settle for a comma.
 - The browser keeps your last 60 alterations, your pace, your best score at each pace and your
   report card.
+- High contrast mode doesn't highlight missed words in the corrected copies.
+- Very large default type crowds a phone's top bar and the minutes. A large minimum font size crowds
+  that bar too.
 
 ## The code
 
