@@ -103,6 +103,11 @@ class QuietHandler(http.server.SimpleHTTPRequestHandler):
         pass
 
 
+SERVER = http.server.ThreadingHTTPServer(
+    ("127.0.0.1", 0), functools.partial(QuietHandler, directory=os.environ["SITE"])
+)
+
+
 class Tab:
     """Speaks Chromium's DevTools protocol over a pipe."""
 
@@ -138,7 +143,7 @@ class Tab:
             "Emulation.setDeviceMetricsOverride",
             width=width, height=700, deviceScaleFactor=1, mobile=width < 1000,
         )
-        self.call("Page.navigate", url=os.environ["URL"])
+        self.call("Page.navigate", url=f"http://127.0.0.1:{SERVER.server_port}/")
         deadline = time.monotonic() + 30
         while not self.run("document.querySelector('.specimen') != null"):
             assert time.monotonic() < deadline, "the page didn't load"
@@ -195,9 +200,7 @@ def main():
             reason.write("Chromium wasn't found")
         return
 
-    handler = functools.partial(QuietHandler, directory=os.environ["SITE"])
-    server = http.server.ThreadingHTTPServer(("127.0.0.1", int(os.environ["PORT"])), handler)
-    threading.Thread(target=server.serve_forever, daemon=True).start()
+    threading.Thread(target=SERVER.serve_forever, daemon=True).start()
 
     with concurrent.futures.ThreadPoolExecutor() as pool:
         usual, *enlarged = pool.map(play_at_each_width, [0] + MINIMUMS)
