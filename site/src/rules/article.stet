@@ -119,7 +119,12 @@ pub fn Article.words(self, side: Side) -> List<Word> {
       }
     }
 
+    spec earlier = words.map(word => word.text)
     for i, text in @reading(side, place) { words.push(Word { text, place, is_repeat: i > 0 }) }
+
+    // Without these steps, the first invariant takes a long search.
+    prove words.map(word => word.text) == earlier + @reading(side, place)
+    prove @text_from(side, place) == @reading(side, place) + @text_from(side, place + 1)
   }
 
   words
