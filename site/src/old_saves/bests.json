@@ -1,0 +1,1 @@
+{"points":{"brisk":1644}}
