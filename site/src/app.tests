@@ -25,6 +25,14 @@ test "a mark shows on its own word alone, and a second click rubs it out" {
   expect tab.is_visible("They agree: sign")
 }
 
+test "the paper is narrow in a window 999 wide, and wide at 1000" {
+  (width, is_lesson) = (each(999, 1000), each(false, true))
+  tab = open_sized(width, 800)
+  if is_lesson { pupil.pick(tab, "Any kind", "Anywhere") }
+  tab.click(if is_lesson { "Begin the lesson" } else { "Open the summit" })
+  expect player.is_narrow(tab) == (width == 999)
+}
+
 fn expect_fit(tab: BrowserTab) {
   expect not tab.overflows_horizontally(css("html"))
   for side in ["left", "right"] {

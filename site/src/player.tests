@@ -71,6 +71,12 @@ pub fn lines_shown(tab: BrowserTab, side: Str, passage: Int) -> Text {
     .join(" / ")
 }
 
+// Whether the first article is on narrow paper. The typewriter fits 33 letters there, with a space
+// after each word, and 43 on wide.
+pub fn is_narrow(tab: BrowserTab) -> Bool {
+  lines_shown(tab, "left", 0).split_text(" / ").list().all(line => line.size + 1 <= 33)
+}
+
 // The target for the word that's `at` words into an article, or for its upper half.
 pub fn word_at(tab: BrowserTab, side: Str, passage: Int, at: Int) -> Text {
   var line = 1, rest = at

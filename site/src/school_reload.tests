@@ -1,6 +1,8 @@
 // A lesson outlasts a reload, every tab shows it, and neither gains the pupil anything.
 import test_tabs { BrowserTab, css, open_blank_tab, open_tab }
-import ./player { copies, is_in_recess, mark_all, open_summit, raise_false_alarm, submit }
+import ./player {
+  copies, is_in_recess, is_narrow, mark_all, open_summit, raise_false_alarm, submit,
+}
 import ./pupil { card, earn, finish, get_right, grade, is_clean, lit, open_lesson, pick, records }
 
 with test_tabs
@@ -14,16 +16,6 @@ fn exercise_shown(tab: BrowserTab) -> List<List<Text>> {
 fn saved_grades(tab: BrowserTab) -> List<Text> {
   pick(tab, "Any kind", "Anywhere")
   card(tab)
-}
-
-// The typewriter fits 33 letters on narrow paper, with a space after each word, and 43 on wide.
-fn is_narrow(tab: BrowserTab) -> Bool {
-  for line in 1..=tab.count(css(".sheet.left .line")) {
-    words = tab.texts(css(".sheet.left .line:nth-of-type({line}) .word"))
-    if words.sum(it => it.size + 1) > 33 { return false }
-  }
-
-  true
 }
 
 test "an exercise comes back in a narrow window as it was, and the next is on narrow paper" {

@@ -53,7 +53,22 @@ test "the last screen tells how each exercise went, and lists the incidents" {
 }
 
 test "the tutor's remark suits the grade" {
-  (halves, opening) = each((20, "“Flawless."), (19, "“Very nearly"), (0, "“Nothing at all."))
+  set_time_limit(2m)
+
+  (halves, opening) = each(
+    (20, "“Flawless."),
+    (19, "“Very nearly perfect"),
+    (17, "“Very nearly perfect"),
+    (16, "“Sound work"),
+    (14, "“Sound work"),
+    (13, "“Passable"),
+    (10, "“Passable"),
+    (9, "“Your eyes were open"),
+    (5, "“Your eyes were open"),
+    (4, "“I once taught a haddock"),
+    (1, "“I once taught a haddock"),
+    (0, "“Nothing at all."),
+  )
   tab = open_lesson()
   earn(tab, halves)
   expect tab.texts(css("blockquote"))[0].starts_with(opening)
