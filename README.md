@@ -169,7 +169,7 @@ The proofs are about the rules in site/src/rules. These gaps apply to the whole 
 The page's tests play as a person would: they read both copies off the screen, work out the
 differences for themselves, and compare the scores, corrections and charts with that.
 site/src/referee.tests marks on and around every kind of alteration, in each copy.
-site/src/game.tests checks the clock against a stopwatch, with ticks that come on time, late or never.
+site/src/game/clock.tests checks the clock against a stopwatch, with ticks that come on time, late or never.
 site/src/old_saves.tests opens summits and lessons that older versions of the game saved.
 site/src/rules/typeset.tests compares each clause's printed lines with a slow printer's.
 site/src/double_clicks.tests plays from screen to screen by single clicks and by double ones.
@@ -205,7 +205,7 @@ test/minimum_font_size.py plays with minimum font sizes from 16 to 24, which a p
 site/src/rules has the rules, with no vars or views. Start at article.stet, then marking.stet and
 draft.stet. Night school is in exercise.stet, lesson.stet and report_card.stet. The jokes are in
 clauses.stet, puns.stet and incidents.stet. typeset.stet breaks the lines, and division.stet says where
-a word may be divided. A new clause's long words go in syllables.stet. site/src/game.stet has the state
+a word may be divided. A new clause's long words go in syllables.stet. site/src/game has the state
 and the clock, and saves the summit or the lesson as briefcase.stet packs it. site/src/views has the
 screens, each with its style sheet and tests.
 

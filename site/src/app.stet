@@ -3,7 +3,10 @@ import browser
 import widgets/dialog
 import widgets/shortcuts
 import ./double_clicks
-import ./game
+import ./game/clock
+import ./game/lessons
+import ./game/session
+import ./game/summits
 import ./views/bar { Bar, LessonBar }
 import ./views/dismissal { Dismissal }
 import ./views/enrollment { Enrollment }
@@ -12,7 +15,7 @@ import ./views/reading { Reading, ReadingExercise }
 import ./views/reviewing { Reviewing, ReviewingExercise }
 import ./views/welcome { Welcome }
 
-with game.Ticks = game.SteadyTicks {}
+with clock.Ticks = clock.SteadyTicks {}
 
 type Shortcut = pause | hand_in
 
@@ -22,7 +25,7 @@ const commands = [
 ]
 
 // The number of the draft or the exercise, and whether they're all over.
-fn progress(business: game.Business) -> (Int, Bool)? {
+fn progress(business: session.Business) -> (Int, Bool)? {
   match business {
     :summit(summit) => (summit.draft_number(), summit.stage is :over)
     :lesson(lesson) => (lesson.exercise_number(), lesson.stage is :over)
@@ -32,19 +35,22 @@ fn progress(business: game.Business) -> (Int, Bool)? {
 
 view Page() {
   var listener = shortcuts.Listener()
-  live is_at_school = game.business is :choosing_subject | :lesson(_)
+  live is_at_school = session.business is :choosing_subject | :lesson(_)
 
   fn press(event: KeyEvent) {
-    if not game.is_reading and not game.is_in_exercise { return }
+    if not session.is_reading_draft and not session.is_reading_exercise { return }
     shortcut = @listener.press(event, commands) else return
     match shortcut {
-      :pause => game.call_recess()
-      :hand_in => if game.is_in_exercise { game.hand_in_exercise() } else { game.hand_in() }
+      :pause => summits.call_recess()
+      :hand_in => if session.is_reading_exercise { lessons.hand_in() } else { summits.hand_in() }
     }
   }
 
   task start_each_screen_at_the_top {
-    restart on game.is_reading, game.is_in_exercise, @is_at_school, progress(game.business)
+    restart on session.is_reading_draft,
+      session.is_reading_exercise,
+      @is_at_school,
+      progress(session.business)
 
     Window.scroll_to("room")
   }
@@ -56,7 +62,7 @@ view Page() {
     on.keydown={press(event)}
     on.mount={double_clicks.ignore_strays(element)}
   >
-    match game.business {
+    match session.business {
       :idle => <Welcome/>
       :summit(summit) => {
         <Bar summit={summit}/>

@@ -1,6 +1,7 @@
 // The bar along the top of a summit or a lesson, with its progress, its score and any clock.
 import icons { Icon }
-import ../game
+import ../game/lessons
+import ../game/summits
 import ../rules/desk { Desk }
 import ../rules/lesson { Lesson, exercise_count }
 import ../rules/summit { Summit, draft_count }
@@ -20,7 +21,7 @@ pub view Bar(summit: Summit) {
     <p class="points"><b>{points_text(summit.points())}</b> " points"</p>
     if summit.stage is :reading(desk) {
       <Countdown desk={desk}/>
-      <button class="chalk icon" aria-label="Pause" on.click={game.call_recess()}>
+      <button class="chalk icon" aria-label="Pause" on.click={summits.call_recess()}>
         <Icon name={icons.pause}/>
       </button>
     }
@@ -67,7 +68,7 @@ pub view LessonBar(lesson: Lesson) {
     </div>
     <p class="points"><b>{grade_text(lesson.grade())}</b> " earned"</p>
     if not lesson.is_complete() {
-      <button class="chalk leave" aria-label="Leave the lesson" on.click={game.ask_to_leave()}>
+      <button class="chalk leave" aria-label="Leave the lesson" on.click={lessons.ask_to_leave()}>
         <Icon name={icons.door_open}/> <span>"Leave"</span>
       </button>
     }

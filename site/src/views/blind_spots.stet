@@ -1,7 +1,7 @@
 // Shows the player the dossier that the typists keep on them.
 import icons { Icon }
 import widgets/dialog
-import ../game
+import ../game/records
 import ../rules/dossier { Dossier, Tally }
 import ../rules/slips { Kind }
 import ../rules/typeset { Zone }
@@ -105,13 +105,13 @@ pub view DossierButton() {
     <dialog.Dialog aria-label="The typists' dossier on you" on.close={@is_open = false}>
       <div class="stack">
         <h2>"The typists' dossier on you"</h2>
-        <BlindSpots file={game.dossier}/>
+        <BlindSpots file={records.dossier}/>
         <div class="row">
           <button class="seal" autofocus on.click={@is_open = false}>"Close"</button>
           <button
             class="ghost end"
-            disabled={game.dossier.sightings.is_empty()}
-            on.click={game.ask_to_forget()}
+            disabled={records.dossier.sightings.is_empty()}
+            on.click={records.ask_to_forget()}
           >
             "Feed it to a goat"
           </button>

@@ -1,7 +1,8 @@
 // The last screen of a lesson: the grade, the tutor's remark and how each exercise went.
 import fields
 import extra/data_table
-import ../game
+import ../game/lessons
+import ../game/session
 import ../rules/exercise { Exercise, Halves }
 import ../rules/lesson { Lesson, exercise_count }
 import ./classroom { Classroom }
@@ -40,11 +41,11 @@ pub view Dismissal(lesson: Lesson) {
           </div>
         </figure>
         <div class="stack">
-          <button class="seal" on.click={game.begin_lesson(lesson.subject)}>
+          <button class="seal" on.click={lessons.begin(lesson.subject)}>
             "Same subject again"
           </button>
-          <button on.click={game.go_to_school()}>"Another subject"</button>
-          <button on.click={game.walk_out()}>"First screen"</button>
+          <button on.click={lessons.choose_subject()}>"Another subject"</button>
+          <button on.click={session.go_to_first_screen()}>"First screen"</button>
         </div>
       </div>
     </section>

@@ -1,6 +1,8 @@
 // The screen on which a subject is picked at night school.
 import icons { Icon }
-import ../game
+import ../game/lessons
+import ../game/records
+import ../game/session
 import ../rules/slips { Kind }
 import ../rules/subject
 import ../rules/typeset { Zone }
@@ -26,7 +28,7 @@ table chalked_for(kind: Kind?) -> (Str, Str) {
 }
 
 pub view Enrollment() {
-  var chosen = subject.suggested_by(game.dossier)
+  var chosen = subject.suggested_by(records.dossier)
 
   <main>
     <div class="postcard">
@@ -44,8 +46,8 @@ pub view Enrollment() {
       <KindChoice chosen={edit @chosen.kind}/>
       <ZoneChoice chosen={edit @chosen.zone}/>
       <div class="row">
-        <button class="seal brass" on.click={game.begin_lesson(@chosen)}>"Begin the lesson"</button>
-        <button class="chalk" on.click={game.walk_out()}>
+        <button class="seal brass" on.click={lessons.begin(@chosen)}>"Begin the lesson"</button>
+        <button class="chalk" on.click={session.go_to_first_screen()}>
           <Icon name={icons.arrow_left}/> "First screen"
         </button>
       </div>

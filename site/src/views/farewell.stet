@@ -1,7 +1,10 @@
 // The last screen: the player's new posting, the minutes of the summit and their blind spots.
 import fields
 import extra/data_table
-import ../game
+import ../game/lessons
+import ../game/records
+import ../game/session
+import ../game/summits
 import ../rules/career
 import ../rules/summit { Summit }
 import ../rules/verdict { Verdict }
@@ -29,7 +32,7 @@ pub view Farewell(summit: Summit) {
     </section>
     <section class="paper stack">
       <h2>"The typists' dossier on you"</h2>
-      <BlindSpots file={game.dossier}/>
+      <BlindSpots file={records.dossier}/>
     </section>
   </main>
 }
@@ -46,13 +49,13 @@ view Appointment(summit: Summit) {
       <p class="summary">
         "You caught {summit.caught()} of {@total.with_noun("alteration", "alterations")}, "
         "for {points_text(summit.points())} points. "
-        {standing(summit.points(), game.bests.at(summit.pace))}
+        {standing(summit.points(), records.bests.at(summit.pace))}
       </p>
     </div>
     <div class="stack">
-      <button class="seal" on.click={game.begin()}>"Open another summit"</button>
-      <button on.click={game.walk_out()}>"Change the pace"</button>
-      <button on.click={game.go_to_school()}>"Night school"</button>
+      <button class="seal" on.click={summits.begin()}>"Open another summit"</button>
+      <button on.click={session.go_to_first_screen()}>"Change the pace"</button>
+      <button on.click={lessons.choose_subject()}>"Night school"</button>
     </div>
   </div>
 }

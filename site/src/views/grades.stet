@@ -1,5 +1,5 @@
 // The report card, open at one subject.
-import ../game
+import ../game/records
 import ../rules/exercise { Halves }
 import ../rules/report_card { grades_kept }
 import ../rules/subject { Subject }
@@ -14,7 +14,7 @@ const baseline = 148
 const chart_width = axis_width + grades_kept * column_width
 
 pub view Grades(subject: Subject) {
-  live grades = game.card.entries(subject).map(it => it.grade)
+  live grades = records.card.entries(subject).map(it => it.grade)
 
   <section class="report-card paper">
     <h2>"Report card"</h2>

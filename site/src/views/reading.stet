@@ -1,7 +1,9 @@
 // The screen on which a draft or an exercise is read and marked.
 import icons { Icon }
 import widgets/dialog
-import ../game
+import ../game/lessons
+import ../game/session
+import ../game/summits
 import ../rules/desk { Desk }
 import ../rules/exercise { Exercise, Run }
 import ../rules/marking { Mark }
@@ -11,32 +13,28 @@ import ./tutor { Consultation }
 
 pub view Reading(desk: Desk) {
   // A draft that comes back in recess can't take the focus until it has been resumed.
-  var has_been_in_sight = not game.is_in_recess
+  var has_been_in_sight = not session.is_in_recess
 
   task note_first_sight {
-    run while not game.is_in_recess
+    run while not session.is_in_recess
 
     @has_been_in_sight = true
   }
 
   // The copies are covered in a recess, since the clock has stopped.
-  <main class.covered={game.is_in_recess} tabindex="-1" autofocus={@has_been_in_sight}>
-    <Copies desk={desk} on.toggle={game.toggle(value.0, value.1)}/>
+  <main class.covered={session.is_in_recess} tabindex="-1" autofocus={@has_been_in_sight}>
+    <Copies desk={desk} on.toggle={summits.toggle(value.0, value.1)}/>
   </main>
-  <HandIn mark_count={desk.mark_count()} is_summit on.hand_in={game.hand_in()}/>
-  if game.is_in_recess { <Recess/> }
+  <HandIn mark_count={desk.mark_count()} is_summit on.hand_in={summits.hand_in()}/>
+  if session.is_in_recess { <Recess/> }
 }
 
 pub view ReadingExercise(exercise: Exercise) {
   <main class="exercise" tabindex="-1" autofocus>
-    <Copies
-      desk={exercise.desk}
-      hint={exercise.hint()}
-      on.toggle={game.toggle_in_exercise(value.1)}
-    />
+    <Copies desk={exercise.desk} hint={exercise.hint()} on.toggle={lessons.toggle(value.1)}/>
     <Consultation exercise={exercise}/>
   </main>
-  <HandIn mark_count={exercise.desk.mark_count()} on.hand_in={game.hand_in_exercise()}/>
+  <HandIn mark_count={exercise.desk.mark_count()} on.hand_in={lessons.hand_in()}/>
 }
 
 // `on.toggle` gets the passage and the mark.
@@ -84,13 +82,13 @@ view HandIn(mark_count: Int, is_summit: Bool = false, on.hand_in) {
 }
 
 view Recess() {
-  <dialog.Dialog aria-label="Recess" on.close={game.resume()}>
+  <dialog.Dialog aria-label="Recess" on.close={summits.resume()}>
     <div class="stack">
       <h2>"The talks are in recess"</h2>
       <p>"The clock has stopped, and both copies have been locked away from the goats."</p>
       <div class="row">
-        <button class="seal" autofocus on.click={game.resume()}>"Resume"</button>
-        <button class="ghost end" on.click={game.ask_to_abandon()}>"Abandon the summit"</button>
+        <button class="seal" autofocus on.click={summits.resume()}>"Resume"</button>
+        <button class="ghost end" on.click={summits.ask_to_abandon()}>"Abandon the summit"</button>
       </div>
     </div>
   </dialog.Dialog>

@@ -1,6 +1,8 @@
 // The screen that follows a draft or an exercise, and shows what came of it.
 import icons { Icon }
-import ../game
+import ../game/lessons
+import ../game/records
+import ../game/summits
 import ../rules/lesson { Lesson }
 import ../rules/summit { Summit }
 import ../rules/verdict { Verdict }
@@ -27,13 +29,13 @@ pub view Reviewing(summit: Summit) {
     <div class="report">
       <div class="stack">
         <Scorecard score={verdict.score}>
-          <button class="seal" on.click={game.advance()}>
+          <button class="seal" on.click={summits.advance()}>
             if summit.is_complete() { "Close the summit" } else { "Next draft" }
             <Icon name={icons.arrow_right}/>
           </button>
         </Scorecard>
         if not summit.is_complete() {
-          <p class="outlook">{blind_spots.outlook(game.dossier)}</p>
+          <p class="outlook">{blind_spots.outlook(records.dossier)}</p>
         }
         <blind_spots.DossierButton/>
       </div>
@@ -41,7 +43,7 @@ pub view Reviewing(summit: Summit) {
         <Strait troubles={summit.incidents().map(it => it.topic)}/>
       </Newspaper>
     </div>
-    <Corrected verdict={verdict} on.advance={game.advance()}/>
+    <Corrected verdict={verdict} on.advance={summits.advance()}/>
   </main>
 }
 
@@ -52,7 +54,7 @@ pub view ReviewingExercise(lesson: Lesson) {
   <main>
     <div class="report">
       <ExerciseCard exercise={exercise}>
-        <button class="seal" on.click={game.advance_lesson()}>
+        <button class="seal" on.click={lessons.advance()}>
           if lesson.is_complete() { "See your grade" } else { "Next exercise" }
           <Icon name={icons.arrow_right}/>
         </button>
@@ -61,7 +63,7 @@ pub view ReviewingExercise(lesson: Lesson) {
         <Strait troubles={lesson.incidents().map(it => it.topic)}/>
       </Newspaper>
     </div>
-    <Corrected verdict={verdict} on.advance={game.advance_lesson()}/>
+    <Corrected verdict={verdict} on.advance={lessons.advance()}/>
   </main>
 }
 

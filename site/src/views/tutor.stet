@@ -1,6 +1,6 @@
 // The tutor, who can be asked once in each exercise.
 import icons { Icon }
-import ../game
+import ../game/lessons
 import ../rules/exercise { Exercise }
 import ../rules/slips { bare }
 import ./sprites
@@ -23,7 +23,7 @@ pub view Consultation(exercise: Exercise) {
       }
     </p>
     // It isn't `disabled`, which would take the focus from someone who's using the keys.
-    <button class="chalk" aria-disabled={exercise.was_tutor_asked} on.click={game.ask_tutor()}>
+    <button class="chalk" aria-disabled={exercise.was_tutor_asked} on.click={lessons.ask_tutor()}>
       <Icon name={icons.lamp_desk}/> "Ask the tutor"
     </button>
   </section>

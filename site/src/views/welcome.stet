@@ -1,6 +1,8 @@
 // The first screen, which explains the game and starts it.
 import icons { Icon }
-import ../game
+import ../game/lessons
+import ../game/records
+import ../game/summits
 import ../rules/summit { Pace }
 import ./blind_spots { DossierButton }
 import ./figures { points_text }
@@ -21,8 +23,8 @@ pub view Welcome() {
     <div class="start">
       <PaceChoice/>
       <div class="row">
-        <button class="seal brass" on.click={game.begin()}>"Open the summit"</button>
-        <button class="chalk" on.click={game.go_to_school()}>
+        <button class="seal brass" on.click={summits.begin()}>"Open the summit"</button>
+        <button class="chalk" on.click={lessons.choose_subject()}>
           <Icon name={icons.graduation_cap}/> "Night school"
         </button>
         <DossierButton/>
@@ -41,12 +43,12 @@ view PaceChoice() {
           type="radio"
           name="pace"
           aria-label={pace.label}
-          checked={game.pace == pace}
-          on.change={game.choose_pace(pace)}
+          checked={records.pace == pace}
+          on.change={records.choose_pace(pace)}
         />
         <b>{pace.label}</b>
         <small>"{pace.seconds_per_article} s an article"</small>
-        if game.bests.at(pace) is some(best) {
+        if records.bests.at(pace) is some(best) {
           <small class="best">"Best: {points_text(best)}"</small>
         }
       </label>
