@@ -2,9 +2,10 @@
 import crc
 import json { Json }
 import ./article { Side }
-import ./draft { Draft }
+import ./draft { Passage }
 import ./lesson { Lesson }
 import ./summit { Summit }
+import ./typeset { Paper }
 
 // `tab` is never read. It keeps a tab from taking another's text for its own.
 data Briefcase { summit: Summit, tab: Text, seal: u32 }
@@ -44,9 +45,9 @@ pub fn unpack(text: Str) -> Summit? {
 fn seal_for(summit: Summit) -> u32 {
   var text = "{json.encode(summit)} {summit.points()}"
   if summit.stage is :reading(desk) {
-    text.add(line_lengths(desk.draft))
+    text.add(line_lengths(desk.draft.paper, desk.draft.passages))
   } else if summit.verdicts.last() is some(verdict) {
-    text.add(line_lengths(verdict.draft))
+    text.add(line_lengths(verdict.draft.paper, verdict.draft.passages))
     for it in summit.incidents() { text.add(it.report.headline + it.report.story) }
   }
 
@@ -70,20 +71,20 @@ pub fn unpack_lesson(text: Str) -> Lesson? {
 fn seal_for_lesson(lesson: Lesson) -> u32 {
   var text = "{json.encode(lesson)} {lesson.grade()}"
   if lesson.stage is :reading(current) {
-    text.add(line_lengths(current.desk.draft))
+    text.add(line_lengths(current.paper(), [current.passage()]))
   } else if lesson.handed_in.last() is some(last) {
-    text.add(line_lengths(last.desk.draft))
+    text.add(line_lengths(last.paper(), [last.passage()]))
     for it in lesson.incidents() { text.add(it.report.headline + it.report.story) }
   }
 
   crc.crc32(0, text)
 }
 
-fn line_lengths(draft: Draft) -> Text {
+fn line_lengths(paper: Paper, passages: [Passage]) -> Text {
   var text = ""
-  for passage in draft.passages {
+  for passage in passages {
     for side in Side.all {
-      for line in draft.paper.lines(passage.article, side) {
+      for line in paper.lines(passage.article, side) {
         text.add(" {line.size}")
         if line.last()?.part is some(:upper(cut)) { text.add("-{cut}") }
       }

@@ -1,14 +1,12 @@
 import ./article { Article }
 import ./clauses
 import ./dossier { Dossier }
-import ./draft { Passage }
 import ./marking { Mark }
 import ./puns
 import ./samples
 import ./slips
 import ./subject { Subject }
 import ./summit { Pace }
-import ./typeset { Paper }
 
 fn reloaded(summit: Summit, is_clock_running: Bool = false) -> Summit? {
   unpack(try pack(summit, "a tab", is_clock_running: is_clock_running))
@@ -88,8 +86,8 @@ test "a summit that has been changed is refused, even if it could be played" {
 test "the seal covers where a word was divided" {
   article = Article("Any gull in flight above the ferry is a passenger, and owes 16 pence.")
   passages = [Passage { ..samples.grazing([]), article }]
-  expect line_lengths(Draft { paper: :new_narrow, passages }) == " 6 6 2 10-6 5"
-  expect line_lengths(Draft { paper: :old_narrow, passages }) == " 6 6 2 9 5"
+  expect line_lengths(:new_narrow, passages) == " 6 6 2 10-6 5"
+  expect line_lengths(:old_narrow, passages) == " 6 6 2 9 5"
 }
 
 test "the first 24 clauses have just the puns that they had, so a review that was saved still opens" {

@@ -20,7 +20,9 @@ pub data Aim { kind: Kind, zone: Zone, must_straddle: Bool = false }
 pub type Halves = Int where 0 <= it <= 20
 
 pub type Exercise {
-  pub readonly desk: Desk,
+  // An exercise is marked, judged and saved as a draft of one passage, on a desk whose clock never
+  // runs. No other file needs to know that.
+  desk: Desk,
   // The place of the first word in the tutor's run.
   pub readonly run_start: Size,
   pub readonly was_tutor_asked: Bool = false,
@@ -49,7 +51,7 @@ pub fn Exercise.new(
 ) -> Exercise {
   claim terminates
   claim result.follows(aim, is_clean) and unused.has(result.passage().clause)
-  claim result.desk.draft.paper == paper and result.is_untouched()
+  claim result.paper() == paper and result.is_untouched()
 
   room = find_room(aim, unused, paper, edit rng)
   run_start = draw_run(room.place, room.clean.article.agreed.size, edit rng)
@@ -130,19 +132,31 @@ fn draw_run(place: Size, word_count: Size, edit rng: Rng) -> Size {
 pub fn Exercise.follows(self, aim: Aim, is_clean: Bool) -> Bool {
   article = @passage().article
   alteration = article.alterations.first() else return is_clean
-  not is_clean and aim.is_met_by(alteration, article, @desk.draft.paper)
+  not is_clean and aim.is_met_by(alteration, article, @paper())
 }
 
 pub fn Exercise.has_straddler(self) -> Bool {
   article = @passage().article
-  article.alterations.first() is some(it) and straddles(it, article, @desk.draft.paper)
+  article.alterations.first() is some(it) and straddles(it, article, @paper())
 }
 
 pub spec fn Exercise.is_untouched(self) -> Bool {
   @desk.marks[0].is_empty() and not @was_tutor_asked
 }
 
+// Whether the two have the same words on the same paper.
+pub spec fn Exercise.has_copies_of(self, other: Exercise) -> Bool {
+  @desk.draft == other.desk.draft
+}
+
+// Whether the two differ in nothing but the tutor's run, and whether he was asked.
+pub spec fn Exercise.has_copies_and_marks_of(self, other: Exercise) -> Bool { @desk == other.desk }
+
+pub fn Exercise.paper(self) -> Paper { @desk.draft.paper }
+
 pub fn Exercise.passage(self) -> read Passage { @desk.draft.passages[0] }
+
+pub fn Exercise.marks(self) -> [Mark] { @desk.marks[0] }
 
 pub fn Exercise.toggle(edit self, mark: Mark) { @desk.toggle(0, mark) }
 

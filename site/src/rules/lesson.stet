@@ -96,7 +96,7 @@ fn has_new_clause(set: Exercise, earlier: [Exercise]) -> Bool {
   earlier.all(it => it.passage().clause != set.passage().clause)
 }
 
-// Every exercise that the pupil has seen, whether it's on the desk or has been handed in.
+// Every exercise that the pupil has seen, whether it's being read or has been handed in.
 spec fn Lesson.has_set(self, set: Exercise) -> Bool {
   @handed_in.has(set) or (@stage is :reading(current) and current == set)
 }
@@ -109,7 +109,7 @@ pub proof fn an_exercise_fits_its_subject(lesson: Lesson, set: Exercise) {
   claim text.alterations.size <= 1
   claim (text.text_from(:left, 0) == text.text_from(:right, 0)) == text.alterations.is_empty()
   claim every it in text.alterations {
-    lesson.subject.covers(it.slip.kind(), set.desk.draft.paper.zone(text, it.side, it.place))
+    lesson.subject.covers(it.slip.kind(), set.paper().zone(text, it.side, it.place))
   }
 
   article.copies_agree_just_if_unaltered(text, 0)
@@ -187,7 +187,7 @@ pub fn Lesson.advance(edit self, paper: Paper) {
   } else if @handed_in.size == 10 {
     @stage is :over
   } else {
-    @stage is :reading(next) and next.is_untouched() and next.desk.draft.paper == paper
+    @stage is :reading(next) and next.is_untouched() and next.paper() == paper
   }
 
   if @stage is not :reviewing { return }
@@ -211,9 +211,7 @@ pub fn Lesson.toggle(edit self, mark: Mark) {
 
   // Marking never takes back a hint, or changes the words.
   claim if old @stage is :reading(before) {
-    @stage is :reading(after)
-      and after.hint() == before.hint()
-      and after.desk.draft == before.desk.draft
+    @stage is :reading(after) and after.hint() == before.hint() and after.has_copies_of(before)
   } else {
     @stage == old @stage
   }
@@ -229,7 +227,7 @@ pub fn Lesson.ask_tutor(edit self) {
     @stage is :reading(after)
       and after.was_tutor_asked
       and after.run_start == before.run_start
-      and after.desk == before.desk
+      and after.has_copies_and_marks_of(before)
   } else {
     @stage == old @stage
   }
@@ -241,7 +239,7 @@ pub fn Lesson.ask_tutor(edit self) {
 pub fn Lesson.hand_in(edit self) -> Bool {
   claim result == (@is_complete() and not (old self).is_complete())
 
-  // An exercise is handed in as it lay on the desk, and can't be handed in twice.
+  // An exercise is handed in just as it stood, and can't be handed in twice.
   claim @is_same_course_as(old self)
   claim if old @stage is :reading(current) {
     @handed_in == old @handed_in + [current] and @stage is :reviewing

@@ -41,7 +41,7 @@ test "a lesson keeps to its subject if the paper changes" (
 ) {
   lesson = signed_unread(seed, subject, papers)
   expect_true_to(subject, lesson)
-  expect lesson.handed_in.map(it => it.desk.draft.paper) == papers.list()
+  expect lesson.handed_in.map(it => it.paper()) == papers.list()
 }
 
 test "three doubled words at the end of a line straddle a break" (seed: u32, papers: [Paper; 10]) {

@@ -5,8 +5,7 @@ import ../game/lessons
 import ../game/session
 import ../game/summits
 import ../rules/desk { Desk }
-import ../rules/exercise { Exercise, Run }
-import ../rules/marking { Mark }
+import ../rules/exercise { Exercise }
 import ./pencil { Markable }
 import ./sheets { Sheets }
 import ./tutor { Consultation }
@@ -23,7 +22,18 @@ pub view Reading(desk: Desk) {
 
   // The copies are covered in a recess, since the clock has stopped.
   <main class.covered={session.is_in_recess} tabindex="-1" autofocus={@has_been_in_sight}>
-    <Copies desk={desk} on.toggle={summits.toggle(value.0, value.1)}/>
+    <Sheets passage_count={desk.draft.passages.size}>
+      view passage(index, side) {
+        <Markable
+          id="copy-{side.name}-{index}"
+          paper={desk.draft.paper}
+          article={desk.draft.passages[index].article}
+          side={side}
+          marks={desk.marks[index]}
+          on.toggle={summits.toggle(index, value)}
+        />
+      }
+    </Sheets>
   </main>
   <HandIn mark_count={desk.mark_count()} is_summit on.hand_in={summits.hand_in()}/>
   if session.is_in_recess { <Recess/> }
@@ -31,27 +41,22 @@ pub view Reading(desk: Desk) {
 
 pub view ReadingExercise(exercise: Exercise) {
   <main class="exercise" tabindex="-1" autofocus>
-    <Copies desk={exercise.desk} hint={exercise.hint()} on.toggle={lessons.toggle(value.1)}/>
+    <Sheets passage_count={1}>
+      view passage(index, side) {
+        <Markable
+          id="copy-{side.name}-{index}"
+          paper={exercise.paper()}
+          article={exercise.passage().article}
+          side={side}
+          marks={exercise.marks()}
+          hint={exercise.hint()}
+          on.toggle={lessons.toggle(value)}
+        />
+      }
+    </Sheets>
     <Consultation exercise={exercise}/>
   </main>
-  <HandIn mark_count={exercise.desk.mark_count()} on.hand_in={lessons.hand_in()}/>
-}
-
-// `on.toggle` gets the passage and the mark.
-view Copies(desk: Desk, hint: Run? = none, on.toggle: (Size, Mark)) {
-  <Sheets passage_count={desk.draft.passages.size}>
-    view passage(index, side) {
-      <Markable
-        id="copy-{side.name}-{index}"
-        paper={desk.draft.paper}
-        article={desk.draft.passages[index].article}
-        side={side}
-        marks={desk.marks[index]}
-        hint={hint}
-        on.toggle={on.toggle((index, value))}
-      />
-    }
-  </Sheets>
+  <HandIn mark_count={exercise.marks().size} on.hand_in={lessons.hand_in()}/>
 }
 
 view HandIn(mark_count: Int, is_summit: Bool = false, on.hand_in) {
