@@ -67,13 +67,13 @@ fn store(text: Text?) {
 
 fn business_in(saved: Text?) -> Business {
   text = saved else return :idle
-  if briefcase.unpack(text) is some(summit) { return :summit(summit) }
+  if briefcase.unpack_summit(text) is some(summit) { return :summit(summit) }
   if briefcase.unpack_lesson(text) is some(lesson) { :lesson(lesson) } else { :idle }
 }
 
 fn packed_business() -> Text? {
   match @business {
-    :summit(summit) => briefcase.pack(summit, @tab_id, is_clock_running: @is_clock_running)
+    :summit(summit) => briefcase.pack_summit(summit, @tab_id, is_clock_running: @is_clock_running)
     :lesson(lesson) => briefcase.pack_lesson(lesson)
     :idle | :choosing_subject => none
   }

@@ -3,13 +3,18 @@ import crc
 import json { Json }
 import ./article { Side }
 import ./draft { Passage }
+import ./incidents { Incident }
 import ./lesson { Lesson }
 import ./summit { Summit }
 import ./typeset { Paper }
 
-// `tab` is never read. It keeps a tab from taking another's text for its own.
-data Briefcase { summit: Summit, tab: Text, seal: u32 }
-Briefcase is Json { is_saved = true }
+// A summit is saved with the tab that saved it. That's never read, but keeps a tab from taking
+// another's text for its own, and so running a second clock. A lesson has no clock, and needs none.
+data PackedSummit { summit: Summit, tab: Text, seal: u32 }
+PackedSummit is Json { is_saved = true }
+
+data PackedLesson { lesson: Lesson, seal: u32 }
+PackedLesson is Json { is_saved = true }
 
 // A page may die with no chance to save, so a running clock is packed with this much already spent.
 // It's longer than a tick, and the player gets it back as soon as the clock stops.
@@ -28,56 +33,48 @@ fn to_keep(summit: Summit, is_clock_running: Bool) -> Summit? {
   kept
 }
 
-pub fn pack(summit: Summit, tab: Str, is_clock_running: Bool = false) -> Text? {
+pub fn pack_summit(summit: Summit, tab: Str, is_clock_running: Bool = false) -> Text? {
   kept = try to_keep(summit, is_clock_running)
-  seal = seal_for(kept)
-  json.encode(Briefcase { summit: kept, tab, seal })
+  seal = seal_for_summit(kept)
+  json.encode(PackedSummit { summit: kept, tab, seal })
 }
 
-// Reading checks the claims of each type in a summit, and the seal catches other damage.
-pub fn unpack(text: Str) -> Summit? {
-  found = try json.try_decode<Briefcase>(text)
-  if found.seal == seal_for(found.summit) { found.summit } else { none }
+pub fn unpack_summit(text: Str) -> Summit? {
+  found = try json.try_decode<PackedSummit>(text)
+  if found.seal == seal_for_summit(found.summit) { found.summit } else { none }
 }
-
-// Lines, points and incidents are worked out afresh, so another version of the game might not give
-// the same ones. The seal covers those too.
-fn seal_for(summit: Summit) -> u32 {
-  var text = "{json.encode(summit)} {summit.points()}"
-  if summit.stage is :reading(desk) {
-    text.add(line_lengths(desk.draft.paper, desk.draft.passages))
-  } else if summit.verdicts.last() is some(verdict) {
-    text.add(line_lengths(verdict.draft.paper, verdict.draft.passages))
-    for it in summit.incidents() { text.add(it.report.headline + it.report.story) }
-  }
-
-  crc.crc32(0, text)
-}
-
-data Satchel { lesson: Lesson, seal: u32 }
-Satchel is Json { is_saved = true }
 
 // It's none once the lesson is over.
 pub fn pack_lesson(lesson: Lesson) -> Text? {
   if lesson.stage is :over { return none }
-  json.encode(Satchel { lesson, seal: seal_for_lesson(lesson) })
+  json.encode(PackedLesson { lesson, seal: seal_for_lesson(lesson) })
 }
 
 pub fn unpack_lesson(text: Str) -> Lesson? {
-  found = try json.try_decode<Satchel>(text)
+  found = try json.try_decode<PackedLesson>(text)
   if found.seal == seal_for_lesson(found.lesson) { found.lesson } else { none }
 }
 
-fn seal_for_lesson(lesson: Lesson) -> u32 {
-  var text = "{json.encode(lesson)} {lesson.grade()}"
-  if lesson.stage is :reading(current) {
-    text.add(line_lengths(current.paper(), [current.passage()]))
-  } else if lesson.handed_in.last() is some(last) {
-    text.add(line_lengths(last.paper(), [last.passage()]))
-    for it in lesson.incidents() { text.add(it.report.headline + it.report.story) }
-  }
+// Reading checks the claims of each type in a save, and the seal catches other damage. The score,
+// the lines and a review's incidents are worked out afresh, so another version of the game might
+// not give the same ones. The seal covers those too. Any change to its text would drop every save.
+fn seal_over(saved: Str, score: Int, lines: Str?, news: [Incident]) -> u32 {
+  var text = "{saved} {score}{lines else ""}"
+  for it in news { text.add(it.report.headline + it.report.story) }
 
   crc.crc32(0, text)
+}
+
+fn seal_for_summit(summit: Summit) -> u32 {
+  lines = summit.latest_draft().map(it => line_lengths(it.paper, it.passages))
+  news: List<Incident> = if summit.stage is :reading(_) { [] } else { summit.incidents() }
+  seal_over(json.encode(summit), summit.points(), lines, news)
+}
+
+fn seal_for_lesson(lesson: Lesson) -> u32 {
+  lines = lesson.latest_exercise().map(it => line_lengths(it.paper(), [it.passage()]))
+  news: List<Incident> = if lesson.stage is :reading(_) { [] } else { lesson.incidents() }
+  seal_over(json.encode(lesson), lesson.grade(), lines, news)
 }
 
 fn line_lengths(paper: Paper, passages: [Passage]) -> Text {
@@ -96,7 +93,7 @@ fn line_lengths(paper: Paper, passages: [Passage]) -> Text {
 
 // Whatever the text is, a draft that comes back from it differs by just its recorded alterations.
 pub proof fn what_comes_back_is_sound(text: Str) {
-  claim if unpack(text)?.stage is some(:reading(desk)) {
+  claim if unpack_summit(text)?.stage is some(:reading(desk)) {
     every it in desk.draft.passages {
       every place in 0..it.article.agreed.size {
         (it.article.reading(:left, place) != it.article.reading(:right, place))
@@ -106,7 +103,7 @@ pub proof fn what_comes_back_is_sound(text: Str) {
   }
 
   // Each earlier draft's score counts each of its alterations once.
-  claim if unpack(text) is some(back) {
+  claim if unpack_summit(text) is some(back) {
     every it in back.verdicts {
       it.score.caught + it.score.missed == it.draft.alteration_count()
     }

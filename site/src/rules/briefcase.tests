@@ -9,7 +9,7 @@ import ./subject { Subject }
 import ./summit { Pace }
 
 fn reloaded(summit: Summit, is_clock_running: Bool = false) -> Summit? {
-  unpack(try pack(summit, "a tab", is_clock_running: is_clock_running))
+  unpack_summit(try pack_summit(summit, "a tab", is_clock_running: is_clock_running))
 }
 
 fn expect_alike(a: Summit, b: Summit) {
@@ -42,7 +42,7 @@ test "a summit that's reloaded at every stage goes just like one that never is" 
     restless.advance(paper, dossier)
   }
 
-  expect pack(restless, "a tab") is none
+  expect pack_summit(restless, "a tab") is none
 }
 
 test "a running clock comes back a quarter of a second short, or at zero" {
@@ -58,12 +58,12 @@ fn packed_second_draft() -> Text {
   _ = summit.hand_in()
   summit.advance(:new_wide, Dossier {})
   summit.spend(5000)
-  pack(summit, "a tab") else panic("it isn't over")
+  pack_summit(summit, "a tab") else panic("it isn't over")
 }
 
 test "nonsense isn't a summit" {
-  expect unpack(each("", "goats", "null", "[]", `{}`, `{"summit":{},"seal":0}`)) is none
-  expect unpack(packed_second_draft().first_bytes(4000)) is none
+  expect unpack_summit(each("", "goats", "null", "[]", `{}`, `{"summit":{},"seal":0}`)) is none
+  expect unpack_summit(packed_second_draft().first_bytes(4000)) is none
 }
 
 test "a summit that has been changed is refused, even if it could be played" {
@@ -79,8 +79,8 @@ test "a summit that has been changed is refused, even if it could be played" {
     (`"deck":[`, `"deck":[],"rest":[`),
   )
   text = packed_second_draft()
-  expect text.contains(found) and unpack(text) is not none
-  expect unpack(text.replace(found, changed)) is none
+  expect text.contains(found) and unpack_summit(text) is not none
+  expect unpack_summit(text.replace(found, changed)) is none
 }
 
 test "the seal covers where a word was divided" {
@@ -151,6 +151,6 @@ test "a lesson that has been changed is refused, even if it could be played" {
 }
 
 test "a lesson is never taken for a summit, nor a summit or nonsense for a lesson" {
-  expect unpack(packed_hint()) is none
+  expect unpack_summit(packed_hint()) is none
   expect unpack_lesson(each(packed_second_draft(), "", "goats", `{"lesson":{},"seal":0}`)) is none
 }

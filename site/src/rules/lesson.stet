@@ -258,6 +258,10 @@ pub fn Lesson.exercise_number(self) -> Int {
   if @stage is :reading(_) { @handed_in.size + 1 } else { @handed_in.size }
 }
 
+pub fn Lesson.latest_exercise(self) -> read Exercise? {
+  if @stage is :reading(current) { current } else { @handed_in.last() }
+}
+
 pub fn Lesson.is_complete(self) -> Bool { @handed_in.size == exercise_count }
 
 pub fn Lesson.grade(self) -> Halves { @handed_in.sum(it => it.earned()) }

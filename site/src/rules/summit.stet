@@ -180,6 +180,10 @@ pub fn Summit.draft_number(self) -> Int {
   if @stage is :reading(_) { @verdicts.size + 1 } else { @verdicts.size }
 }
 
+pub fn Summit.latest_draft(self) -> read Draft? {
+  if @stage is :reading(desk) { desk.draft } else { @verdicts.last()?.draft }
+}
+
 pub fn Summit.points(self) -> Int { @verdicts.sum(it => it.score.points()) }
 
 pub fn Summit.caught(self) -> Int { @verdicts.sum(it => it.score.caught) }
