@@ -7,7 +7,7 @@ import ./game/clock
 import ./game/lessons
 import ./game/session
 import ./game/summits
-import ./views/bar { Bar, LessonBar }
+import ./views/bar { LessonBar, SummitBar }
 import ./views/dismissal { Dismissal }
 import ./views/enrollment { Enrollment }
 import ./views/farewell { Farewell }
@@ -65,7 +65,7 @@ view Page() {
     match session.business {
       :idle => <Welcome/>
       :summit(summit) => {
-        <Bar summit={summit}/>
+        <SummitBar summit={summit}/>
         match summit.stage {
           :reading(desk) => <Reading key={summit.draft_number()} desk={desk}/>
           :reviewing => <Reviewing summit={summit}/>

@@ -3,42 +3,90 @@ import icons { Icon }
 import ../game/lessons
 import ../game/summits
 import ../rules/desk { Desk }
+import ../rules/exercise { Halves }
 import ../rules/lesson { Lesson, exercise_count }
 import ../rules/summit { Summit, draft_count }
 import ./figures { clock_text, grade_text, points_text }
 
 const urgent_seconds = 10
 
-pub view Bar(summit: Summit) {
-  <header>
-    <div class="treaty">
-      <h1>{summit.title}</h1>
-      <p>
-        <span class="round">"Draft {summit.draft_number()} of {draft_count}"</span>
-        <Progress summit={summit}/>
-      </p>
-    </div>
-    <p class="points"><b>{points_text(summit.points())}</b> " points"</p>
+// How a draft or an exercise went. Each name is a class in bar.css.
+type Bead = settled | helped | troubled
+
+// An exercise's bead is as full as what it earned.
+table bead_for(earned: Halves) -> Bead {
+  0    => :troubled
+  1    => :helped
+  else => :settled
+}
+
+pub view SummitBar(summit: Summit) {
+  <Bar
+    title={summit.title}
+    round="Draft"
+    number={summit.draft_number()}
+    count={draft_count}
+    beads={summit.verdicts.map(it => if it.score.missed > 0 { Bead.troubled } else { :settled })}
+    score={points_text(summit.points())}
+    unit="points"
+  >
     if summit.stage is :reading(desk) {
       <Countdown desk={desk}/>
       <button class="chalk icon" aria-label="Pause" on.click={summits.call_recess()}>
         <Icon name={icons.pause}/>
       </button>
     }
-  </header>
+  </Bar>
 }
 
-// A bead for each draft, which turns red if anything in it was missed.
-view Progress(summit: Summit) {
-  <span class="beads" aria-hidden="true">
-    for round in 0..draft_count {
-      if summit.verdicts.get(round) is some(verdict) {
-        <i class={if verdict.score.missed > 0 { "troubled" } else { "settled" }}></i>
-      } else {
-        <i class.current={round + 1 == summit.draft_number()}></i>
-      }
+pub view LessonBar(lesson: Lesson) {
+  <Bar
+    title={lesson.subject.title()}
+    round="Exercise"
+    number={lesson.exercise_number()}
+    count={exercise_count}
+    beads={lesson.handed_in.map(it => bead_for(it.earned()))}
+    score={grade_text(lesson.grade())}
+    unit="earned"
+  >
+    if not lesson.is_complete() {
+      <button class="chalk leave" aria-label="Leave the lesson" on.click={lessons.ask_to_leave()}>
+        <Icon name={icons.door_open}/> <span>"Leave"</span>
+      </button>
     }
-  </span>
+  </Bar>
+}
+
+// `beads` has one for each round that has been handed in, and the children are the controls.
+view Bar(
+  title: Str,
+  round: Str,
+  number: Int,
+  count: Int,
+  beads: List<Bead>,
+  score: Str,
+  unit: Str,
+  children: view(),
+) {
+  <header>
+    <div class="treaty">
+      <h1>{title}</h1>
+      <p>
+        <span class="round">"{round} {number} of {count}"</span>
+        <span class="beads" aria-hidden="true">
+          for index in 0..count {
+            if beads.get(index) is some(bead) {
+              <i class={bead.name}></i>
+            } else {
+              <i class.current={index + 1 == number}></i>
+            }
+          }
+        </span>
+      </p>
+    </div>
+    <p class="points"><b>{score}</b> " {unit}"</p>
+    children()
+  </header>
 }
 
 view Countdown(desk: Desk) {
@@ -55,36 +103,4 @@ view Countdown(desk: Desk) {
       if @is_urgent { "{urgent_seconds} seconds left" }
     </span>
   </div>
-}
-
-pub view LessonBar(lesson: Lesson) {
-  <header>
-    <div class="treaty">
-      <h1>{lesson.subject.title()}</h1>
-      <p>
-        <span class="round">"Exercise {lesson.exercise_number()} of {exercise_count}"</span>
-        <LessonProgress lesson={lesson}/>
-      </p>
-    </div>
-    <p class="points"><b>{grade_text(lesson.grade())}</b> " earned"</p>
-    if not lesson.is_complete() {
-      <button class="chalk leave" aria-label="Leave the lesson" on.click={lessons.ask_to_leave()}>
-        <Icon name={icons.door_open}/> <span>"Leave"</span>
-      </button>
-    }
-  </header>
-}
-
-// A bead for each exercise, which is as full as the mark that it earned.
-view LessonProgress(lesson: Lesson) {
-  <span class="beads" aria-hidden="true">
-    for index in 0..exercise_count {
-      match lesson.handed_in.get(index)?.earned() {
-        some(0) => <i class="troubled"></i>
-        some(1) => <i class="helped"></i>
-        some(_) => <i class="settled"></i>
-        none => <i class.current={index + 1 == lesson.exercise_number()}></i>
-      }
-    }
-  </span>
 }

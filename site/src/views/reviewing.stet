@@ -3,6 +3,7 @@ import icons { Icon }
 import ../game/lessons
 import ../game/records
 import ../game/summits
+import ../rules/incidents { Incident }
 import ../rules/lesson { Lesson }
 import ../rules/summit { Summit }
 import ../rules/verdict { Verdict }
@@ -25,52 +26,70 @@ pub view Reviewing(summit: Summit) {
 
   verdict = summit.verdicts.last() else return
 
-  <main class.unexpected={@is_unexpected}>
-    <div class="report">
-      <div class="stack">
-        <Scorecard score={verdict.score}>
-          <button class="seal" on.click={summits.advance()}>
-            if summit.is_complete() { "Close the summit" } else { "Next draft" }
-            <Icon name={icons.arrow_right}/>
-          </button>
-        </Scorecard>
-        if not summit.is_complete() {
-          <p class="outlook">{blind_spots.outlook(records.dossier)}</p>
-        }
-        <blind_spots.DossierButton/>
-      </div>
-      <Newspaper verdict={verdict} edition={summit.draft_number()}>
-        <Strait troubles={summit.incidents().map(it => it.topic)}/>
-      </Newspaper>
+  <Review
+    verdict={verdict}
+    edition={summit.draft_number()}
+    incidents={summit.incidents()}
+    is_unexpected={@is_unexpected}
+    on.advance={summits.advance()}
+  >
+    <div class="stack">
+      <Scorecard score={verdict.score}>
+        <Next
+          label={if summit.is_complete() { "Close the summit" } else { "Next draft" }}
+          on.advance={summits.advance()}
+        />
+      </Scorecard>
+      if not summit.is_complete() {
+        <p class="outlook">{blind_spots.outlook(records.dossier)}</p>
+      }
+      <blind_spots.DossierButton/>
     </div>
-    <Corrected verdict={verdict} on.advance={summits.advance()}/>
-  </main>
+  </Review>
 }
 
 pub view ReviewingExercise(lesson: Lesson) {
   exercise = lesson.handed_in.last() else return
-  verdict = exercise.verdict()
 
-  <main>
+  <Review
+    verdict={exercise.verdict()}
+    edition={lesson.exercise_number()}
+    incidents={lesson.incidents()}
+    on.advance={lessons.advance()}
+  >
+    <ExerciseCard exercise={exercise}>
+      <Next
+        label={if lesson.is_complete() { "See your grade" } else { "Next exercise" }}
+        on.advance={lessons.advance()}
+      />
+    </ExerciseCard>
+  </Review>
+}
+
+// `incidents` are all that there have been so far, and the children go beside the newspaper.
+view Review(
+  verdict: Verdict,
+  edition: Int,
+  incidents: List<Incident>,
+  is_unexpected: Bool = false,
+  on.advance,
+  children: view(),
+) {
+  <main class.unexpected={is_unexpected}>
     <div class="report">
-      <ExerciseCard exercise={exercise}>
-        <button class="seal" on.click={lessons.advance()}>
-          if lesson.is_complete() { "See your grade" } else { "Next exercise" }
-          <Icon name={icons.arrow_right}/>
-        </button>
-      </ExerciseCard>
-      <Newspaper verdict={verdict} edition={lesson.exercise_number()}>
-        <Strait troubles={lesson.incidents().map(it => it.topic)}/>
+      children()
+      <Newspaper verdict={verdict} edition={edition}>
+        <Strait troubles={incidents.map(it => it.topic)}/>
       </Newspaper>
     </div>
-    <Corrected verdict={verdict} on.advance={lessons.advance()}/>
+    <h2>"The copies, corrected"</h2>
+    <Corrections verdict={verdict}/>
+    <button class="chalk onward" on.click={on.advance()}>
+      "Carry on" <Icon name={icons.arrow_right}/>
+    </button>
   </main>
 }
 
-view Corrected(verdict: Verdict, on.advance) {
-  <h2>"The copies, corrected"</h2>
-  <Corrections verdict={verdict}/>
-  <button class="chalk onward" on.click={on.advance()}>
-    "Carry on" <Icon name={icons.arrow_right}/>
-  </button>
+view Next(label: Str, on.advance) {
+  <button class="seal" on.click={on.advance()}>{label} <Icon name={icons.arrow_right}/></button>
 }
