@@ -134,6 +134,22 @@ button.chalk:focus-visible, button.seal.brass:focus-visible {
   box-shadow: var(--lift);
 }
 
+/* The last screens of a summit and a lesson both have an inscription, a table and headlines. */
+
+.inscription {
+  color: var(--faded-ink);
+  font-size: 0.8rem;
+  letter-spacing: 0.1em;
+  text-transform: uppercase;
+}
+
+.paper table { --row-background: var(--paper); }
+.paper th { background: var(--paper); }
+.paper :is(th, td) { font-size: 0.9rem; }
+
+.headlines { padding-left: 1.1rem; font-family: var(--printed); }
+.headlines li { margin: 0; }
+
 /* A heading that takes the focus when its screen appears isn't a control, so it has no ring. */
 [tabindex="-1"]:is(h1, h2, main):focus-visible { outline: none; }
 

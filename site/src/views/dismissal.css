@@ -26,13 +26,6 @@ h2 { font-size: 1.25rem; }
 .verdict > .stack { --gap: 0.5rem; flex: 1 1 14rem; }
 .verdict button { width: 100%; }
 
-.preamble, figcaption {
-  color: var(--faded-ink);
-  font-size: 0.8rem;
-  letter-spacing: 0.1em;
-  text-transform: uppercase;
-}
-
 .grade { color: var(--wax); font-size: clamp(3.4rem, 7vw, 5rem); line-height: 1.05; }
 .grade small { color: var(--ink); font-size: 0.35em; font-weight: 400; letter-spacing: 0; }
 
@@ -49,15 +42,7 @@ blockquote {
   line-height: 1.3;
 }
 
-.paper :global(table) { --row-background: var(--paper); }
-.paper :global(th) { background: var(--paper); }
-
-.paper :global(:is(th, td)) {
-  padding: 0.25rem;
-  font-size: 0.9rem;
-  white-space: normal;
-}
-
+.paper :global(:is(th, td)) { padding: 0.25rem; white-space: normal; }
 .paper :global(:is(th, td):not(:nth-child(2))) { width: 1%; padding-right: 0.6rem; white-space: nowrap; }
 
 .outcome { display: block; line-height: 1.25; }
@@ -66,9 +51,6 @@ blockquote {
 .halves-0 { color: var(--wax); }
 .halves-1 { color: var(--caution); }
 .halves-2 { color: var(--approved); }
-
-.headlines { padding-left: 1.1rem; font-family: var(--printed); }
-.headlines li { margin: 0; }
 
 @media (width < 760px) {
   main { grid-template-columns: minmax(0, 1fr); }

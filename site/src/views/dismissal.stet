@@ -28,7 +28,7 @@ pub view Dismissal(lesson: Lesson) {
       <Classroom><Tally lesson={lesson}/></Classroom>
       <div class="verdict">
         <div>
-          <p class="preamble">"Class is dismissed. Your grade is"</p>
+          <p class="inscription">"Class is dismissed. Your grade is"</p>
           <h2 class="grade" tabindex="-1" autofocus>
             "{grade_text(lesson.grade())} " <small>"out of {exercise_count}"</small>
           </h2>
@@ -37,7 +37,7 @@ pub view Dismissal(lesson: Lesson) {
           <Portrait/>
           <div>
             <blockquote>"“{remark_on(lesson.grade())}”"</blockquote>
-            <figcaption>"The tutor"</figcaption>
+            <figcaption class="inscription">"The tutor"</figcaption>
           </div>
         </figure>
         <div class="stack">

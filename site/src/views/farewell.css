@@ -20,27 +20,15 @@ h2 { font-size: 1.25rem; }
 .appointment > :first-child { flex: 4 1 24rem; }
 .appointment > .stack { --gap: 0.5rem; flex: 1 1 14rem; }
 
-.preamble {
-  color: var(--faded-ink);
-  font-size: 0.8rem;
-  letter-spacing: 0.1em;
-  text-transform: uppercase;
-}
-
 .title { color: var(--wax); font-size: clamp(1.8rem, 4vw, 2.7rem); line-height: 1.15; }
 .summary { margin-top: 0.5rem; font-weight: 700; }
 
 .stack button { width: 100%; }
-.paper :global(table) { --row-background: var(--paper); }
 
-.paper :global(:is(th, td)) {
-  padding: 0.3rem 0.25rem;
-  background: var(--paper);
-  font-size: 0.9rem;
-}
+.paper :global(:is(th, td)) { padding: 0.3rem 0.25rem; }
 
-.headlines { padding-left: 1.1rem; font-family: var(--printed); }
-.headlines li { margin: 0; }
+/* A row of figures isn't shaded under the pointer. */
+.paper :global(td) { background: var(--paper); }
 
 @media (width < 760px) {
   main { grid-template-columns: minmax(0, 1fr); }

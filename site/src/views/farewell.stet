@@ -43,7 +43,7 @@ view Appointment(summit: Summit) {
 
   <div class="appointment">
     <div>
-      <p class="preamble">"The summit is closed. You are hereby appointed"</p>
+      <p class="inscription">"The summit is closed. You are hereby appointed"</p>
       <h2 class="title" tabindex="-1" autofocus>{@posting.title}</h2>
       <p><i>{@posting.citation}</i></p>
       <p class="summary">
