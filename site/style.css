@@ -9,15 +9,24 @@
   --baize-dark: #0f2d29;
   --chalk: #f6efdc;
   --chalk-faded: #bfd0c2;
+  --red-chalk: #f0705f;
+  --pink-chalk: #ff8f7d;
   --brass: #e6bd63;
   --paper: #fbf6e9;
+  --typed-paper: #f1ead6;
+  --printed-paper: #fdfaf2;
+  --ruling: #b9ad90;
   --ink: #231f1a;
   --faded-ink: #6a604f;
   --wax: #b3261e;
   --approved: #1d6b45;
   --caution: #8a5a00;
+  --caught-wash: #bfe6c5;
+  --missed-wash: #ffc9bd;
   --bleat: #7c3f1d;
+  --bleat-light: #c4935f;
   --herring: #1f4a78;
+  --herring-light: #6f97bd;
   --lift: 0 1px 2px #0006, 0 10px 28px #0004;
 
   --typed: "Courier New", "Liberation Mono", Cousine, Courier, monospace;

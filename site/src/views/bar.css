@@ -37,13 +37,13 @@ h1 {
 .beads .current { border: 2px solid var(--brass); }
 .beads .settled { border: 0; background: var(--brass); }
 .beads .helped { border-color: var(--brass); background: linear-gradient(90deg, var(--brass) 50%, #0000 0); }
-.beads .troubled { border: 0; border-radius: 1px; background: #f0705f; }
+.beads .troubled { border: 0; border-radius: 1px; background: var(--red-chalk); }
 
 .points { color: var(--chalk-faded); white-space: nowrap; }
 .points b { color: var(--chalk); font-size: 1.35rem; }
 
 .countdown { display: flex; gap: 0.5rem; align-items: center; color: var(--brass); }
-.countdown.urgent { color: #ff8f7d; }
+.countdown.urgent { color: var(--pink-chalk); }
 
 .countdown [role="timer"] {
   font-family: var(--printed);

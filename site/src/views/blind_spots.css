@@ -17,5 +17,5 @@ text { fill: var(--ink); text-anchor: middle; dominant-baseline: central; }
 .odds { font-weight: 700; }
 
 .cell rect { fill: #ece4cd; }
-.cell.clear rect { fill: #bfe6c5; }
+.cell.clear rect { fill: var(--caught-wash); }
 .cell rect.heat { fill: #ee7f6c; }

@@ -1,5 +1,5 @@
-.caught { --tone: var(--approved); --wash: #bfe6c5; }
-.missed { --tone: var(--wax); --wash: #ffc9bd; }
+.caught { --tone: var(--approved); --wash: var(--caught-wash); }
+.missed { --tone: var(--wax); --wash: var(--missed-wash); }
 .false-alarm { --tone: var(--caution); --wash: #f7e1a0; }
 
 .word:is(.caught, .missed, .false-alarm) > span {

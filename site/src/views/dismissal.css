@@ -13,7 +13,7 @@ h2 { font-size: 1.25rem; }
 
 .stroke { fill: none; stroke: var(--chalk); stroke-linecap: round; stroke-linejoin: round; stroke-width: 3.5; }
 .stroke-1 { stroke: var(--brass); }
-.stroke-0 { stroke: #ff8f7d; }
+.stroke-0 { stroke: var(--pink-chalk); }
 
 .verdict {
   display: flex;

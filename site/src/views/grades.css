@@ -1,7 +1,7 @@
 .report-card {
   display: grid;
   gap: 0.4rem;
-  outline: 3px double #b9ad90;
+  outline: 3px double var(--ruling);
   outline-offset: -0.55rem;
   text-align: center;
 }
@@ -24,7 +24,7 @@ text { dominant-baseline: central; }
 .rule { stroke: #ddd3b8; }
 .rule.base { stroke: var(--ink); }
 .blank { fill: none; stroke: #cfc4a6; stroke-dasharray: 3 4; }
-.bar { fill: #6f97bd; }
+.bar { fill: var(--herring-light); }
 .latest .bar { fill: var(--herring); }
 
 /* A figure has a rim of paper, which keeps a rule from running through it. */

@@ -51,12 +51,12 @@ figcaption {
   text-transform: uppercase;
 }
 
-.excerpt { padding: 0.25rem 0.5rem; border-left: 3px solid; background: #fdfaf2; }
+.excerpt { padding: 0.25rem 0.5rem; border-left: 3px solid; background: var(--printed-paper); }
 .excerpt.left { border-color: var(--bleat); font-family: var(--typed); font-size: 0.88rem; }
 .excerpt.right { margin-top: 2px; border-color: var(--herring); }
 
 mark { padding: 0; background: #e6dfc9; color: inherit; }
-mark.at-fault { background: #ffc9bd; }
+mark.at-fault { background: var(--missed-wash); }
 
 @media (width < 760px) {
   header { justify-content: center; }

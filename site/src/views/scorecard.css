@@ -30,7 +30,7 @@ dl div {
   display: flex;
   justify-content: space-between;
   padding-block: 0.15rem;
-  border-bottom: 1px dotted #b9ad90;
+  border-bottom: 1px dotted var(--ruling);
 }
 
 dt, dd { margin: 0; color: inherit; font: inherit; font-variant-numeric: lining-nums tabular-nums; }

@@ -17,8 +17,8 @@
   box-shadow: var(--lift);
 }
 
-.sheet.left { --sheet: #f1ead6; --nation: #c4935f; font-family: var(--typed); }
-.sheet.right { --sheet: #fdfaf2; --nation: #6f97bd; font-family: var(--printed); }
+.sheet.left { --sheet: var(--typed-paper); --nation: var(--bleat-light); font-family: var(--typed); }
+.sheet.right { --sheet: var(--printed-paper); --nation: var(--herring-light); font-family: var(--printed); }
 
 h2 {
   padding-bottom: 0.55rem;
@@ -53,7 +53,7 @@ h3 span { display: none; }
   justify-self: end;
   width: min(14rem, 100%);
   margin-top: 2rem;
-  border-top: 1px solid #b9ad90;
+  border-top: 1px solid var(--ruling);
   color: var(--faded-ink);
   font-size: 0.75rem;
   font-style: italic;

@@ -1,8 +1,8 @@
 .specimen { display: grid; gap: 0.6rem; width: 100%; max-width: 29rem; margin-inline: auto; }
 
 .slip { padding: 0.6rem 1.3rem 0.8rem; box-shadow: var(--lift); color: var(--ink); }
-.slip.left { background: #f1ead6; rotate: -1.2deg; }
-.slip.right { background: #fdfaf2; rotate: 0.8deg; }
+.slip.left { background: var(--typed-paper); rotate: -1.2deg; }
+.slip.right { background: var(--printed-paper); rotate: 0.8deg; }
 
 h2 { font-size: 0.75rem; font-weight: 400; letter-spacing: 0.14em; text-transform: uppercase; }
 .left h2 { color: var(--bleat); font-family: var(--typed); }

@@ -7,7 +7,7 @@ h1 {
   white-space: nowrap;
 }
 
-h1 span { color: #f0705f; }
+h1 span { color: var(--red-chalk); }
 .pitch p { font-size: 1.1rem; }
 
 main > :global(.specimen) { grid-area: 2 / 2 / 4; align-content: center; }
