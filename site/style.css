@@ -36,6 +36,26 @@
   --font-size: 1.0625rem;
   --radius: 4px;
   --gutter: max(0.75rem, 2vw, (100vw - 72rem) / 2);
+  --paper-gap: clamp(0.75rem, 2vw, 1.75rem);
+}
+
+/* Other lengths are worked out from these, so change them here and not where they're used. */
+:root {
+  --page-head: 1.1rem;
+  --page-foot: 1.5rem;
+  --seal-height: 2.9rem;
+
+  /* The top bar's height comes from its type, and is about 3.6rem. This has to be no less. */
+  --top-bar-room: 4.5rem;
+  --bottom-bar-padding: 0.75rem;
+  --bottom-bar-height: calc(var(--seal-height) + 2 * var(--bottom-bar-padding));
+
+  /* These follow the last line of the copies, and reading.css lets the bottom bar ride over them. */
+  --signature-gap: 2rem;
+  --least-signature-height: 1rem;
+  --sheet-foot: 1rem;
+  --tutor-gap: 1.3rem;
+  --least-portrait-size: 3.6rem;
 }
 
 /* At night school, the baize is seen by moonlight, and a sheet has just one article to hold. */
@@ -47,7 +67,14 @@
   --sheet-height: 19rem;
 }
 
-html { background: var(--baize-dark); scroll-padding: 5rem 0 7rem; }
+/* A word that the keys reach is scrolled clear of both bars, with a little to spare at the top, and
+   at the bottom with room for the bar's advice to wrap. */
+html {
+  background: var(--baize-dark);
+  scroll-padding-top: calc(var(--top-bar-room) + 0.5rem);
+  scroll-padding-bottom: calc(var(--bottom-bar-height) + 2.6rem);
+  scroll-padding-inline: 0;
+}
 
 .room {
   display: flex;
@@ -59,11 +86,11 @@ html { background: var(--baize-dark); scroll-padding: 5rem 0 7rem; }
 
 :where(p, h1, h2, h3, ul, ol, dl, dd, figure) { margin: 0; }
 
-.room > main { padding: 1.1rem var(--gutter) 1.5rem; }
+.room > main { padding: var(--page-head) var(--gutter) var(--page-foot); }
 
 /* A seal is the one main button of a screen. */
 button.seal {
-  min-height: 2.9rem;
+  min-height: var(--seal-height);
   padding-inline: 1.4rem;
   border: 0;
   background: var(--wax);

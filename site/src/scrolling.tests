@@ -170,6 +170,15 @@ test "in a tall window, all four articles and the button are in sight from the s
   expect bottom(tab.bounding_box("They agree: sign")) <= 950.0
 }
 
+test "a short draft's sheets are stretched to fill the window, and never past it" {
+  tab = open_sized(1280, 660)
+  tab.click("Open the summit")
+  height = tab.bounding_box(css(".sheets")).height
+  expect is_at_end(tab, 660)
+  tab.resize(1280, 680)
+  expect is_at_end(tab, 680) and tab.bounding_box(css(".sheets")).height == height + 20.0
+}
+
 test "in no window is the button in sight while a line is hidden below" {
   set_time_limit(5m)
 

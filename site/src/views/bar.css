@@ -1,3 +1,4 @@
+/* If this grows, keep it within --top-bar-room, in style.css. */
 header {
   position: sticky;
   top: 0;

@@ -1,11 +1,11 @@
 main {
   display: grid;
   grid-template-columns: minmax(0, 5fr) minmax(0, 6fr);
-  gap: clamp(0.75rem, 2vw, 1.75rem);
+  gap: var(--paper-gap);
   align-items: start;
 }
 
-main > .stack { --gap: clamp(0.75rem, 2vw, 1.75rem); }
+main > .stack { --gap: var(--paper-gap); }
 section.stack { --gap: 0.6rem; }
 h2 { font-size: 1.25rem; }
 

@@ -1,7 +1,7 @@
 main {
   display: grid;
   grid-template-columns: repeat(2, minmax(0, 1fr));
-  gap: clamp(0.75rem, 2vw, 1.75rem);
+  gap: var(--paper-gap);
   align-items: start;
 }
 

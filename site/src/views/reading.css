@@ -5,9 +5,16 @@ main { flex: 1; }
 /* The button comes after the last article, so nobody signs with a line still out of sight. To stay
    in sight, its bar may ride up the rail, which is no longer than what follows the last line: the
    signatures and the margins, and in an exercise the tutor. */
-.rail { --rise: 5.5rem; margin-top: calc(-1 * var(--rise)); pointer-events: none; }
+.rail {
+  --signatures: calc(var(--signature-gap) + var(--least-signature-height) + var(--sheet-foot));
+  --tutor: 0rem;
+  --rise: calc(var(--signatures) + var(--tutor) + var(--page-foot));
+  margin-top: calc(-1 * var(--rise));
+  pointer-events: none;
+}
+
+.exercise + .rail { --tutor: calc(var(--tutor-gap) + var(--least-portrait-size)); }
 .rail::before { content: ""; display: block; height: var(--rise); }
-.exercise + .rail { --rise: 10.4rem; }
 
 footer {
   position: sticky;
@@ -16,7 +23,7 @@ footer {
   gap: 1rem;
   align-items: center;
   justify-content: space-between;
-  padding: 0.75rem var(--gutter);
+  padding: var(--bottom-bar-padding) var(--gutter);
   background: var(--baize-dark);
   box-shadow: 0 -1px 0 #ffffff1a;
   pointer-events: auto;

@@ -3,7 +3,7 @@
 .report {
   display: grid;
   grid-template-columns: 20rem minmax(0, 1fr);
-  gap: clamp(0.75rem, 2vw, 1.75rem);
+  gap: var(--paper-gap);
   align-items: start;
 }
 

@@ -1,10 +1,13 @@
+/* A short draft's sheets are stretched to look like pages, but never so far that the page scrolls. */
 .sheets {
+  --bars: calc(var(--top-bar-room) + var(--bottom-bar-height));
+  --room-for-sheets: calc(100dvh - var(--bars) - var(--page-head) - var(--page-foot));
   display: grid;
   grid-template-columns: 1fr 1fr;
   grid-template-rows: repeat(var(--rows), auto) 1fr;
   min-width: min-content;
-  min-height: min(100dvh - 11.5rem, var(--sheet-height, 32rem));
-  column-gap: clamp(0.75rem, 2vw, 1.75rem);
+  min-height: min(var(--room-for-sheets), var(--sheet-height, 32rem));
+  column-gap: var(--paper-gap);
   color: var(--ink);
 }
 
@@ -12,7 +15,7 @@
   display: grid;
   grid-row: 1 / -1;
   grid-template-rows: subgrid;
-  padding: 1rem clamp(1rem, 3.2vw, 2.5rem) 1rem;
+  padding: 1rem clamp(1rem, 3.2vw, 2.5rem) var(--sheet-foot);
   background: var(--sheet);
   box-shadow: var(--lift);
 }
@@ -52,7 +55,8 @@ h3 span { display: none; }
   align-self: end;
   justify-self: end;
   width: min(14rem, 100%);
-  margin-top: 2rem;
+  min-height: var(--least-signature-height);
+  margin-top: var(--signature-gap);
   border-top: 1px solid var(--ruling);
   color: var(--faded-ink);
   font-size: 0.75rem;

@@ -1,6 +1,6 @@
 .portrait {
   flex: none;
-  width: clamp(3.6rem, 8vw, 5.5rem);
+  width: clamp(var(--least-portrait-size), 8vw, 5.5rem);
   border: 3px solid var(--brass);
   border-radius: 50%;
   background: #9fc3c9;
@@ -11,7 +11,7 @@
   gap: 0.6rem 1.1rem;
   align-items: center;
   max-width: 48rem;
-  margin: 1.3rem auto 0;
+  margin: var(--tutor-gap) auto 0;
 }
 
 .tutor p { flex: 1; font-size: 1.1rem; font-style: italic; line-height: 1.3; }
