@@ -156,7 +156,7 @@ fn expect_true_zones(tab: BrowserTab, paper: Paper, side: Side, passage: Int) {
 test "the page draws the rules' lines, and each word is seen in the third that it's recorded in" {
   set_time_limit(2m)
 
-  (width, paper) = each((1280, Paper.new_wide), (390, Paper.new_narrow))
+  (width, paper) = each((1280, Paper.wide), (390, Paper.narrow))
   tab = open_sized(width, 800)
   tab.click("Open the summit")
   skip_to(tab, 0)

@@ -19,7 +19,7 @@ const lower = ".sheet.right .lower-half"
 fn open_at_divided_slip(zone: Zone) -> BrowserTab {
   var seed = 0
   loop {
-    lesson = Lesson(seed, Subject { kind: :dropped_letter, zone }, :new_narrow, Dossier {})
+    lesson = Lesson(seed, Subject { kind: :dropped_letter, zone }, :narrow, Dossier {})
     if lesson.stage is :reading(first) and has_divided_slip(first.passage().article) {
       tab = open_blank_tab()
       tab.store(:local, "summit", briefcase.pack_lesson(lesson))
@@ -33,7 +33,7 @@ fn open_at_divided_slip(zone: Zone) -> BrowserTab {
 
 fn has_divided_slip(article: Article) -> Bool {
   [slip] = article.alterations else return false
-  divided = Paper.new_narrow.lines(article, :right).flatten().filter(it => not it.begins_word())
+  divided = Paper.narrow.lines(article, :right).flatten().filter(it => not it.begins_word())
   slip.side == :right and divided.map(it => it.word.place) == [slip.place]
 }
 

@@ -68,7 +68,7 @@ test "a draft that was saved keeps its printed lines, and so do its corrections"
   expect lines_shown(tab, "right", 2) == lines
 }
 
-test "after an old save, the next draft or exercise is set on new paper" {
+test "after an old save, the next draft or exercise is set on paper that divides words" {
   tab = open_saved(each(review_2, exercise_review_5))
   expect not saved_text(tab).contains(`"paper":"new_wide"`)
   tab.click("Carry on")

@@ -6,7 +6,7 @@ const least_width_for_wide_paper = 1000
 
 // A draft keeps the paper that it was dealt on, so its lines don't move if the window is resized.
 pub fn paper_for_window() -> Paper {
-  if Window.size().0 < least_width_for_wide_paper { :new_narrow } else { :new_wide }
+  if Window.size().0 < least_width_for_wide_paper { :narrow } else { :wide }
 }
 
 pub fn draw_seed() -> Int { Random.below(1 << 53) }

@@ -22,7 +22,7 @@ test "a summit that's reloaded at every stage goes just like one that never is" 
   rounds: [(Paper, Side, u8, u16); 6],
 ) {
   var dossier = Dossier {}
-  var steady = Summit(seed, pace, :new_wide, dossier)
+  var steady = Summit(seed, pace, :wide, dossier)
   var restless = copy steady
   for (paper, side, place, ms) in rounds {
     mark = Mark { side, place: place % 16 }
@@ -47,16 +47,16 @@ test "a summit that's reloaded at every stage goes just like one that never is" 
 
 test "a running clock comes back a quarter of a second short, or at zero" {
   (left_ms, restored_ms) = each((36_000, 35_750), (251, 1), (1, 0))
-  var summit = Summit(1, :crisis, :new_wide, Dossier {})
+  var summit = Summit(1, :crisis, :wide, Dossier {})
   summit.spend(36_000 - left_ms)
   expect reloaded(summit, is_clock_running: true)?.stage is some(:reading(desk))
     and desk.left_ms == restored_ms
 }
 
 fn packed_second_draft() -> Text {
-  var summit = Summit(1, :brisk, :new_wide, Dossier {})
+  var summit = Summit(1, :brisk, :wide, Dossier {})
   _ = summit.hand_in()
-  summit.advance(:new_wide, Dossier {})
+  summit.advance(:wide, Dossier {})
   summit.spend(5000)
   pack_summit(summit, "a tab") else panic("it isn't over")
 }
@@ -86,8 +86,8 @@ test "a summit that has been changed is refused, even if it could be played" {
 test "the seal covers where a word was divided" {
   article = Article("Any gull in flight above the ferry is a passenger, and owes 16 pence.")
   passages = [Passage { ..samples.grazing([]), article }]
-  expect line_lengths(:new_narrow, passages) == " 6 6 2 10-6 5"
-  expect line_lengths(:old_narrow, passages) == " 6 6 2 9 5"
+  expect line_lengths(:narrow, passages) == " 6 6 2 10-6 5"
+  expect line_lengths(:undivided_narrow, passages) == " 6 6 2 9 5"
 }
 
 test "the first 24 clauses have just the puns that they had, so a review that was saved still opens" {
@@ -109,7 +109,7 @@ test "a lesson that's reloaded at every stage goes just like one that never is" 
 ) {
   set_time_limit(2m)
 
-  var steady = Lesson(seed, subject, :new_wide, Dossier {})
+  var steady = Lesson(seed, subject, :wide, Dossier {})
   var restless = copy steady
   for (paper, side, place, is_helped) in rounds {
     mark = Mark { side, place: place % 16 }
@@ -132,7 +132,7 @@ test "a lesson that's reloaded at every stage goes just like one that never is" 
 }
 
 fn packed_hint() -> Text {
-  var lesson = Lesson(1, Subject { kind: :comma }, :new_wide, Dossier {})
+  var lesson = Lesson(1, Subject { kind: :comma }, :wide, Dossier {})
   lesson.ask_tutor()
   pack_lesson(lesson) else panic("it isn't over")
 }

@@ -75,7 +75,7 @@ test "a draft is dealt in full even if the player's blind spot can't be planted 
   wordy = Clause { ..clauses.stock[0], text: "No goat shall board the ferry unless it has a hat." }
   sightings =
     Kind.all.map(kind => Sighting { kind, zone: :end, was_missed: kind == :swapped_digits })
-  draft = type_up([wordy], :new_wide, 2, Dossier { sightings: sightings.repeat(12) }, edit rng)
+  draft = type_up([wordy], :wide, 2, Dossier { sightings: sightings.repeat(12) }, edit rng)
   expect alterations(draft).size == 2
 }
 
@@ -93,14 +93,14 @@ test "an alteration lands in the zone that was drawn, if there's room" (
 test "an alteration goes elsewhere on the line if its zone has no room for its kind" {
   var rng = random.new(1)
   clause = Clause { ..clauses.stock[0], text: "Just 25 goats shall board the ferry." }
-  var draft = type_up([clause], :new_wide, 0, Dossier {}, edit rng)
+  var draft = type_up([clause], :wide, 0, Dossier {}, edit rng)
   expect draft.plant(:swapped_digits, :end, edit rng) and zones(draft) == [:start]
   expect not draft.plant(:swapped_digits, :start, edit rng)
 }
 
 // The kind and zone of the alterations in 150 drafts, which have two each.
 fn sample(dossier: Dossier) -> List<(Kind, Zone)> {
-  List.filled_by(150, seed => random_draft(seed, :new_wide, 2, dossier)).flat_map(draft => {
+  List.filled_by(150, seed => random_draft(seed, :wide, 2, dossier)).flat_map(draft => {
     draft.passages.flat_map(passage => passage.article.alterations.map(it => {
       (it.slip.kind(), draft.paper.zone(passage.article, it.side, it.place))
     }))
@@ -130,7 +130,7 @@ test "drafts favor whichever part of the line the player overlooks, and still us
 }
 
 test "alterations fall in both copies and all through the text, so no part can be skipped" {
-  drafts = List.filled_by(150, seed => random_draft(seed, :new_wide, 2, Dossier {}))
+  drafts = List.filled_by(150, seed => random_draft(seed, :wide, 2, Dossier {}))
   made = drafts.flat_map(alterations)
 
   // Each of these should be about half of the 300.

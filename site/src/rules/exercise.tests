@@ -1,6 +1,6 @@
 import ./drafting
 
-fn set_for(aim: Aim, seed: Int, paper: Paper = :new_wide, is_clean: Bool = false) -> Exercise {
+fn set_for(aim: Aim, seed: Int, paper: Paper = :wide, is_clean: Bool = false) -> Exercise {
   var rng = random.new(seed)
   Exercise(aim, is_clean, drafting.shuffled_clauses(edit rng), paper, edit rng)
 }
@@ -33,7 +33,7 @@ test "a clause is written out again if its number can't be swapped, as 22 can't"
     text: "Just <number> goats shall board the ferry each day.",
   }
 
-  set = Exercise(Aim { kind: :swapped_digits, zone: :start }, false, [clause], :new_wide, edit rng)
+  set = Exercise(Aim { kind: :swapped_digits, zone: :start }, false, [clause], :wide, edit rng)
   expect set.passage().article.alterations.map(it => it.slip) == [:swapped_digits(0)]
 }
 
@@ -43,7 +43,7 @@ test "an exercise passes over a clause with no room, and doesn't settle for anot
     "Just 25 goats shall board the ferry each day.",
     "The ferry shall not carry over 25 goats.",
   ].map(text => Clause { ..clauses.stock[0], text })
-  set = Exercise(Aim { kind: :swapped_digits, zone: :end }, false, stock, :new_wide, edit rng)
+  set = Exercise(Aim { kind: :swapped_digits, zone: :end }, false, stock, :wide, edit rng)
   expect set.passage().clause == stock[1]
 }
 

@@ -78,7 +78,7 @@ test "each miss has its own incident, and a catch has none" {
     Alteration { place: 3, side: :left, slip: :swapped_digits(0) },
     Alteration { place: 10, side: :left, slip: :doubled_word },
   ])
-  var desk = Desk(Draft { paper: :new_wide, passages: [grazing([]), passage] }, 1000)
+  var desk = Desk(Draft { paper: :wide, passages: [grazing([]), passage] }, 1000)
   desk.toggle(1, Mark { side: :right, place: 3 })
   expect caused_by(verdict.judge(desk)).map(it => (it.passage, it.report.headline))
     == [(1, "Goats annex Port Mutton"), (1, "Comma feared kidnapped")]

@@ -6,7 +6,7 @@ import ./typeset { Zone }
 // Signs every exercise, each of which is set on the paper that's given for it.
 fn signed_unread(seed: Int, subject: Subject, papers: [Paper]) -> Lesson {
   var lesson = Lesson(seed, subject, papers[0], Dossier {})
-  for paper in papers[1..] + [:new_wide] {
+  for paper in papers[1..] + [:wide] {
     _ = lesson.hand_in()
     lesson.advance(paper)
   }
@@ -88,10 +88,10 @@ test "what's left open is drawn by the dossier's odds, and what's chosen isn't" 
 }
 
 test "a step that comes twice, or at the wrong stage, does nothing" {
-  var lesson = Lesson(1, Subject {}, :new_wide, Dossier {})
+  var lesson = Lesson(1, Subject {}, :wide, Dossier {})
   for number in 1..=10 {
     opening = copy lesson.stage
-    lesson.advance(:new_narrow)
+    lesson.advance(:narrow)
     expect lesson.stage == opening and lesson.exercise_number() == number
 
     expect lesson.hand_in() == (number == 10)
@@ -99,7 +99,7 @@ test "a step that comes twice, or at the wrong stage, does nothing" {
     lesson.toggle(Mark { side: :left, place: 1 })
     lesson.ask_tutor()
     expect lesson.exercise_number() == number and :reading(lesson.handed_in[number - 1]) == opening
-    lesson.advance(:new_wide)
+    lesson.advance(:wide)
   }
 
   expect lesson.stage is :over and not lesson.hand_in()
@@ -109,7 +109,7 @@ test "a step that comes twice, or at the wrong stage, does nothing" {
 // o.
 test "a lesson on dropped letters is dealt in full, with no obscenity" {
   subject = Subject { kind: :dropped_letter }
-  lesson = signed_unread(each(1288, 360, 828), subject, [Paper.new_wide].repeat(10))
+  lesson = signed_unread(each(1288, 360, 828), subject, [Paper.wide].repeat(10))
   expect_true_to(subject, lesson)
   for exercise in lesson.handed_in {
     for side in article.Side.all {

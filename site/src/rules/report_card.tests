@@ -4,7 +4,7 @@ import ./samples { every_subject }
 
 // Gets this many exercises right, and raises a false alarm in each of the others.
 fn finished(seed: Int, subject: Subject, right: Int) -> Lesson {
-  var lesson = Lesson(seed, subject, :new_wide, Dossier {})
+  var lesson = Lesson(seed, subject, :wide, Dossier {})
   while lesson.stage is :reading(current) {
     article = current.passage().article
     places = if lesson.handed_in.size < right {
@@ -15,7 +15,7 @@ fn finished(seed: Int, subject: Subject, right: Int) -> Lesson {
 
     for place in places { lesson.toggle(Mark { side: :left, place }) }
     _ = lesson.hand_in()
-    lesson.advance(:new_wide)
+    lesson.advance(:wide)
   }
 
   lesson
@@ -40,7 +40,7 @@ test "each of the 24 subjects has grades of its own, which read back from JSON" 
 
 test "a lesson gets no grade before it's finished, and no second one after" {
   var card = ReportCard {}
-  card.record(Lesson(1, Subject {}, :new_wide, Dossier {}))
+  card.record(Lesson(1, Subject {}, :wide, Dossier {}))
   expect card == ReportCard {}
 
   for right in [4, 4, 10] { card.record(finished(1, Subject {}, right)) }

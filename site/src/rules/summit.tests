@@ -49,9 +49,9 @@ test "the copies never begin a line at the same word, but for the first" (seed: 
 }
 
 test "a step that comes twice, or at the wrong stage, does nothing" {
-  var summit = Summit(1, :crisis, :new_wide, Dossier {})
+  var summit = Summit(1, :crisis, :wide, Dossier {})
   opening = copy summit.stage
-  summit.advance(:new_wide, Dossier {})
+  summit.advance(:wide, Dossier {})
   expect summit.stage == opening
 
   expect not summit.hand_in().is_empty()
@@ -63,6 +63,6 @@ test "a step that comes twice, or at the wrong stage, does nothing" {
 }
 
 test "breaks differ even where both copies would fill their lines alike, or split a doubled word" {
-  expect_different_breaks(79, :new_wide)
-  expect_different_breaks(1048577, :new_narrow)
+  expect_different_breaks(79, :wide)
+  expect_different_breaks(1048577, :narrow)
 }

@@ -5,18 +5,21 @@ import ./article { Article, Side, Word }
 import ./division { Piece }
 
 // The width of a line in each copy, in ems. The left is typewritten and the right is printed.
-// Nothing new is dealt on the old papers. They keep the lines of what was saved before the printer
-// divided words, and so have the names that it was saved under.
-pub table Paper | typed_ems: Int | printed_ems: Int | divides_words: Bool {
-  new_wide      | 26             | 24               | true
-  new_narrow    | 20             | 20               | true
-  old_wide      | 26             | 24               | false
-  old_narrow    | 20             | 20               | false
+// Nothing is dealt on the undivided papers, which keep the lines of what was saved before the
+// printer divided words.
+pub table Paper    | typed_ems: Int | printed_ems: Int | divides_words: Bool {
+  wide             | 26             | 24               | true
+  narrow           | 20             | 20               | true
+  undivided_wide   | 26             | 24               | false
+  undivided_narrow | 20             | 20               | false
 }
 
+// The undivided papers came first, so saves know them by the plain names.
 pub Paper is Json {
-  old_wide as "wide"
-  old_narrow as "narrow"
+  wide as "new_wide"
+  narrow as "new_narrow"
+  undivided_wide as "wide"
+  undivided_narrow as "narrow"
 }
 
 pub fn Paper.ems(self, side: Side) -> Int {

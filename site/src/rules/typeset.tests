@@ -15,12 +15,12 @@ fn shown(paper: Paper, article: Article, side: Side) -> List<Text> {
 
 test "the same words break differently in the two copies" {
   article = Article(sentence)
-  expect shown(:new_wide, article, :left) == [
+  expect shown(:wide, article, :left) == [
     "No goat shall board the morning ferry",
     "unless it is carrying a ticket, a hat and",
     "a reason.",
   ]
-  expect shown(:new_wide, article, :right) == [
+  expect shown(:wide, article, :right) == [
     "No goat shall board the morning ferry unless it is",
     "carrying a ticket, a hat and a reason.",
   ]
@@ -28,21 +28,21 @@ test "the same words break differently in the two copies" {
 
 test "a word that is wider than the paper gets a line to itself" {
   long = "baa".repeat(20)
-  expect shown(:new_narrow, Article("{long} a {long}"), :left) == [long, "a", long]
-  expect shown(:new_narrow, Article(""), :left).is_empty()
+  expect shown(:narrow, Article("{long} a {long}"), :left) == [long, "a", long]
+  expect shown(:narrow, Article(""), :left).is_empty()
 }
 
 test "a zone is a third of the line in the copy that is asked about" {
   article = Article(sentence)
-  zones = List.filled_by(8, place => Paper.new_wide.zone(article, :left, place))
+  zones = List.filled_by(8, place => Paper.wide.zone(article, :left, place))
   expect zones == [:start, :start, :start, :middle, :middle, :end, :end, :start]
-  expect Paper.new_wide.zone(article, :right, 7) == :end
+  expect Paper.wide.zone(article, :right, 7) == :end
 }
 
 test "a zone is measured after the alterations have moved the words" {
   var article = Article(sentence)
   expect article.alter(Alteration { place: 2, side: :left, slip: :doubled_word })
-  expect Paper.new_wide.zone(article, :left, 6) == :start
+  expect Paper.wide.zone(article, :left, 6) == :start
 }
 
 fn printed(paper: Paper, text: Str) -> Text { shown(paper, Article(text), :right).join(" / ") }
@@ -52,13 +52,13 @@ const goats =
     + "disguised as the horse described in Annex 163."
 
 test "the printer divides a word that won't fit, and the typist doesn't" {
-  expect printed(:new_wide, goats)
+  expect printed(:wide, goats)
     == "Goats may cross the bridge at Great Sulking, but not in / "
       + "groups of 30, and never while disguised as the horse de- / scribed in Annex 163."
-  expect shown(:new_wide, Article(goats), :left).join(" / ")
+  expect shown(:wide, Article(goats), :left).join(" / ")
     == "Goats may cross the bridge at Great / Sulking, but not in groups of 30, and / "
       + "never while disguised as the horse / described in Annex 163."
-  expect printed(:new_narrow, goats)
+  expect printed(:narrow, goats)
     == "Goats may cross the bridge at Great Sulking, / "
       + "but not in groups of 30, and never while dis- / guised as the horse described in Annex 163."
 }
@@ -68,7 +68,7 @@ const gull =
     + "should land on the Harbormaster."
 
 test "the line takes as much of the word as fits" {
-  expect printed(:new_narrow, gull)
+  expect printed(:narrow, gull)
     .starts_with("Any gull in flight above the ferry is a passen- / ger, and owes")
 }
 
@@ -76,7 +76,7 @@ test "a name is divided too" {
   scapegoat =
     "The nations shall share one scapegoat, who gets Saturday off, a pension of 640 crowns, and "
       + "the blame for up to 25 scandals a year."
-  expect printed(:new_wide, scapegoat)
+  expect printed(:wide, scapegoat)
     .starts_with("The nations shall share one scapegoat, who gets Satur- / day off, a pension")
 }
 
@@ -84,11 +84,10 @@ test "an article's last word is never divided" {
   herring =
     "A red herring is not evidence, and the Admiral shall not follow one for more than 66 miles, "
       + "however patriotic it may look on a Monday."
-  expect printed(:new_narrow, herring)
+  expect printed(:narrow, herring)
     == "A red herring is not evidence, and the Admiral / shall not follow one for more than 66 / "
       + "miles, however patriotic it may look on a / Monday."
-  expect printed(:new_narrow, herring.replace("Monday.", "Monday in May."))
-    .contains("a Mon- / day in")
+  expect printed(:narrow, herring.replace("Monday.", "Monday in May.")).contains("a Mon- / day in")
 }
 
 fn misprinted(text: Str, place: Size, slip: Slip) -> Article {
@@ -106,20 +105,20 @@ test "a misprinted word is divided as the agreed one is, and is where the half w
     (Slip.added_comma, "dis- / guised, as", Zone.start),
   )
   article = misprinted(goats, 17, slip)
-  expect shown(:new_narrow, article, :right).join(" / ").contains("never while {halves}")
-  expect Paper.new_narrow.zone(article, :right, 17) == zone
+  expect shown(:narrow, article, :right).join(" / ").contains("never while {halves}")
+  expect Paper.narrow.zone(article, :right, 17) == zone
 }
 
 test "a comma that fell out of a divided word is at the start of a line" {
   article = misprinted(goats.replace("disguised", "disguised,"), 17, :dropped_comma)
-  expect shown(:new_narrow, article, :right)[2].starts_with("guised as")
-  expect Paper.new_narrow.zone(article, :right, 17) == :start
+  expect shown(:narrow, article, :right)[2].starts_with("guised as")
+  expect Paper.narrow.zone(article, :right, 17) == :start
 }
 
 test "a word that was dropped just before a divided one is at the end of the line" {
   article = misprinted(goats.replace("while", "while it"), 17, :dropped_word)
-  expect shown(:new_narrow, article, :right)[1].ends_with("while dis-")
-  expect Paper.new_narrow.zone(article, :right, 17) == :end
+  expect shown(:narrow, article, :right)[1].ends_with("while dis-")
+  expect Paper.narrow.zone(article, :right, 17) == :end
 }
 
 // The rest is a slow printer, written from README.md, who works on plain text. He shares only the
@@ -193,7 +192,7 @@ fn expect_same_lines(paper: Paper, article: Article) {
 test "every clause is printed as the slow printer would, whatever one slip it has" {
   set_time_limit(2m)
 
-  (paper, seed) = (each(Paper.new_wide, Paper.new_narrow), each(0..3))
+  (paper, seed) = (each(Paper.wide, Paper.narrow), each(0..3))
   var rng = random.new(seed)
   for clause in clauses.stock {
     passage = draft.write_out(clause, edit rng)
@@ -209,7 +208,7 @@ test "every clause is printed as the slow printer would, whatever one slip it ha
 
 test "so is a clause with two slips" (seed: u32, is_wide: Bool) {
   var rng = random.new(seed)
-  paper: Paper = if is_wide { :new_wide } else { :new_narrow }
+  paper: Paper = if is_wide { :wide } else { :narrow }
   for clause in clauses.stock {
     expect_same_lines(
       paper,

@@ -2,7 +2,7 @@ import ./article { Alteration }
 import ./samples { grazing }
 
 fn clean_desk() -> Desk {
-  Desk(Draft { paper: :new_wide, passages: [grazing([])] }, 60_000)
+  Desk(Draft { paper: :wide, passages: [grazing([])] }, 60_000)
 }
 
 // The first article has swapped digits at place 3, and the second has lost the comma at place 14.
@@ -11,7 +11,7 @@ fn altered_desk() -> Desk {
     grazing([Alteration { place: 3, side: :right, slip: :swapped_digits(0) }]),
     grazing([Alteration { place: 14, side: :left, slip: :dropped_comma }]),
   ]
-  Desk(Draft { paper: :new_wide, passages }, 60_000)
+  Desk(Draft { paper: :wide, passages }, 60_000)
 }
 
 test "signing copies that agree earns the signature and a share of the speed bonus" {

@@ -4,7 +4,7 @@ import ../player { differences, open_summit, word_at }
 test "the arrows move along a line, and to the word straight above or below" {
   // No goat shall board the morning ferry      (0 to 6)
   // unless it is carrying a ticket.            (7 to 12)
-  lines = Paper.new_wide.lines(
+  lines = Paper.wide.lines(
     Article("No goat shall board the morning ferry unless it is carrying a ticket."),
     :left,
   )
@@ -18,7 +18,7 @@ test "the arrows move along a line, and to the word straight above or below" {
 test "the arrows go up and down among the words that begin on each line" {
   // Any gull in flight above the ferry is a passen-     (0 to 9)
   // ger, and owes 16 pence.                             (10 to 13)
-  lines = Paper.new_narrow.lines(
+  lines = Paper.narrow.lines(
     Article("Any gull in flight above the ferry is a passenger, and owes 16 pence."),
     :right,
   )

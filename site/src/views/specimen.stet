@@ -22,7 +22,7 @@ pub view Specimen() {
         <h2>"{side.delegation}'s copy"</h2>
         <Markable
           id="specimen-{side.name}"
-          paper={:new_narrow}
+          paper={:narrow}
           article={sentence}
           side={side}
           marks={@marks.filter(mark => mark.side == side)}
