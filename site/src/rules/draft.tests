@@ -1,4 +1,5 @@
 import ./dossier { Sighting }
+import ./line_breaks
 
 type Few = Int where 0 <= it <= 4
 
@@ -34,7 +35,7 @@ fn distance(from: [Text], to: [Text]) -> Int {
 
 fn typeset_words(draft: Draft, side: article.Side) -> List<Text> {
   draft.passages
-    .flat_map(it => draft.paper.lines(it.article, side).flat_map(typeset.words_on))
+    .flat_map(it => draft.paper.lines(it.article, side).flat_map(line_breaks.words_on))
     .map(it => it.text)
 }
 

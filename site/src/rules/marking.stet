@@ -1,5 +1,6 @@
 // Judges the player's marks on one article.
 import ./article { Alteration, Article, Side, Word }
+import ./line_breaks
 import ./typeset { Paper }
 
 // The word that the player picked, and the copy that they picked it in.
@@ -115,7 +116,7 @@ pub proof fn one_mark_catches_one_at_most(article: Article, mark: Mark) {
 
 // The rest are worded as the player sees it, by the words on the lines of either copy.
 fn shown(paper: Paper, article: Article, side: Side) -> List<Word> {
-  paper.lines(article, side).flat_map(typeset.words_on)
+  paper.lines(article, side).flat_map(line_breaks.words_on)
 }
 
 fn catches(article: Article, side: Side, word: Word, alteration: Alteration) -> Bool {

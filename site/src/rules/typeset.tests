@@ -5,6 +5,7 @@ import ./dossier { Dossier }
 import ./draft { Draft }
 import ./slips { Kind, Slip }
 import ./syllables
+import ./widths { printed_letter_width }
 
 const sentence =
   "No goat shall board the morning ferry unless it is carrying a ticket, a hat and a reason."

@@ -4,8 +4,9 @@ import widgets/list_keys
 import ../rules/article { Article, Side }
 import ../rules/division { Piece }
 import ../rules/exercise { Run }
+import ../rules/line_breaks { Line }
 import ../rules/marking { Mark }
-import ../rules/typeset { Line, Paper }
+import ../rules/typeset { Paper }
 import ./sheets { Lines }
 
 // Tab stops at one word of the article, and the arrow keys move from there. The upper half of a
