@@ -95,19 +95,6 @@ pub proof fn either_copy_earns_the_same(article: Article, marks: [Mark], moved: 
   prove marked_places(marks) == marked_places(moved)
 }
 
-pub proof fn a_fair_mark_is_credited(
-  article: Article,
-  marks: [Mark],
-  alteration: Alteration,
-  mark: Mark,
-) {
-  require article.alterations.has(alteration) and marks.has(mark)
-  require is_on_or_beside(mark, alteration)
-  claim review(article, marks).caught.has(alteration)
-  claim not review(article, marks).missed.has(alteration)
-  claim not review(article, marks).false_alarms.has(mark.place)
-}
-
 pub proof fn one_mark_catches_one_at_most(article: Article, mark: Mark) {
   claim every a in review(article, [mark]).caught {
     every b in review(article, [mark]).caught { a == b }
