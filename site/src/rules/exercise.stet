@@ -16,7 +16,7 @@ const run_length = 8
 // The alteration that an exercise is set around.
 pub data Aim { kind: Kind, zone: Zone, must_straddle: Bool = false }
 
-// What an exercise or a lesson earned, in halves of a mark.
+// What an exercise or a lesson earned, in halves, so that a grade of 6½ is 13.
 pub type Halves = Int where 0 <= it <= 20
 
 pub type Exercise {

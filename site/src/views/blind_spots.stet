@@ -2,7 +2,7 @@
 import icons { Icon }
 import widgets/dialog
 import ../game/records
-import ../rules/dossier { Dossier, Tally }
+import ../rules/dossier { Dossier, Tally, memory }
 import ../rules/slips { Kind }
 import ../rules/typeset { Zone }
 
@@ -14,13 +14,13 @@ const cell_height = 38
 const odds_left = label_width + 3 * cell_width
 const odds_top = heading_height + 5 * cell_height
 
-pub fn outlook(file: Dossier) -> Text {
-  match (file.weakest_kind(), file.weakest_zone()) {
+pub fn outlook(dossier: Dossier) -> Text {
+  match (dossier.weakest_kind(), dossier.weakest_zone()) {
     (some(kind), some(zone)) =>
       "Expect more {kind.label.lower_ascii()}, and more slips {zone.phrase} of a line."
     (some(kind), none) => "Expect more {kind.label.lower_ascii()}."
     (none, some(zone)) => "Expect more slips {zone.phrase} of a line."
-    (none, none) if file.sightings.any(it => it.was_missed) =>
+    (none, none) if dossier.sightings.any(it => it.was_missed) =>
       "The typists have noted what you missed, but see no pattern in it yet."
     (none, none) => "The typists know of no weakness. They are watching."
   }
@@ -30,20 +30,20 @@ fn percentages(weights: [Int]) -> List<Text> {
   weights.map(weight => "{(100.0 * F64(weight) / F64(weights.sum())).to_fixed(0)}%")
 }
 
-pub view BlindSpots(file: Dossier) {
+pub view BlindSpots(dossier: Dossier) {
   <div class="blind-spots">
-    <p class="outlook">{outlook(file)}</p>
-    <Chart file={file}/>
+    <p class="outlook">{outlook(dossier)}</p>
+    <Chart dossier={dossier}/>
     <p class="key">
-      "The squares count your misses in each third of a line, over the last {dossier.memory} alterations. "
+      "The squares count your misses in each third of a line, over the last {memory} alterations. "
       "The odds are what the typists will aim for next."
     </p>
   </div>
 }
 
-view Chart(file: Dossier) {
-  live kind_odds = percentages(file.kind_weights())
-  live zone_odds = percentages(file.zone_weights())
+view Chart(dossier: Dossier) {
+  live kind_odds = percentages(dossier.kind_weights())
+  live zone_odds = percentages(dossier.zone_weights())
 
   <svg viewBox="0 0 {odds_left + 56} {odds_top + 28}" role="group" aria-label="Your misses">
     <text class="heading label" x={label_width - 10} y="13">"You missed"</text>
@@ -61,7 +61,7 @@ view Chart(file: Dossier) {
           <Cell
             kind={kind}
             zone={zone}
-            tally={file.tally(it => it.kind == kind and it.zone == zone)}
+            tally={dossier.tally(it => it.kind == kind and it.zone == zone)}
           />
         }
         <text class="odds kind-odds" x={odds_left + 30} y={cell_height / 2}>{@kind_odds[row]}</text>
@@ -105,7 +105,7 @@ pub view DossierButton() {
     <dialog.Dialog aria-label="The typists' dossier on you" on.close={@is_open = false}>
       <div class="stack">
         <h2>"The typists' dossier on you"</h2>
-        <BlindSpots file={records.dossier}/>
+        <BlindSpots dossier={records.dossier}/>
         <div class="row">
           <button class="seal" autofocus on.click={@is_open = false}>"Close"</button>
           <button

@@ -57,10 +57,10 @@ test "the outlook denies any weakness just if nothing was missed" (
 ) {
   // Misses that are spread evenly favor nothing, and would seldom be drawn.
   evenly = Kind.all.flat_map(kind => Zone.all.map(zone => (kind, zone))).repeat(each(0, 1))
-  var file = Dossier {}
-  file.record(caught.map(((kind, zone)) => Sighting { kind, zone, was_missed: false }))
-  file.record((missed + evenly).map(((kind, zone)) => Sighting { kind, zone, was_missed: true }))
-  expect outlook(file).contains("no weakness") == (missed + evenly).is_empty()
+  var dossier = Dossier {}
+  dossier.record(caught.map(((kind, zone)) => Sighting { kind, zone, was_missed: false }))
+  dossier.record((missed + evenly).map(((kind, zone)) => Sighting { kind, zone, was_missed: true }))
+  expect outlook(dossier).contains("no weakness") == (missed + evenly).is_empty()
 }
 
 test "the dossier is only destroyed if the player confirms it" {

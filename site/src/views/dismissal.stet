@@ -84,13 +84,13 @@ view Tally(lesson: Lesson) {
   }
 }
 
-pub data Line { number: Int, outcome: Text, slip: Text, halves: Int }
-pub Line is fields.Fields
+pub data Row { number: Int, outcome: Text, slip: Text, halves: Int }
+pub Row is fields.Fields
 
-fn line_for(number: Int, exercise: Exercise) -> Line {
+fn row_for(number: Int, exercise: Exercise) -> Row {
   article = exercise.passage().article
   slip = article.alterations.first().map(it => it.slip.describe(article.agreed[it.place]))
-  Line {
+  Row {
     number,
     outcome: outcome_of(exercise),
     slip: slip else "The copies agreed",
@@ -113,7 +113,7 @@ fn outcome_of(exercise: Exercise) -> Text {
 }
 
 view Register(exercises: List<Exercise>) {
-  live rows = List.filled_by(exercises.size, i => line_for(i + 1, exercises[i]))
+  live rows = List.filled_by(exercises.size, i => row_for(i + 1, exercises[i]))
   live columns = [
     data_table.column("number", "No.", sortable: false),
     data_table.column("outcome", "Outcome", sortable: false),

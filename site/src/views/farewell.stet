@@ -32,7 +32,7 @@ pub view Farewell(summit: Summit) {
     </section>
     <section class="paper stack">
       <h2>"The typists' dossier on you"</h2>
-      <BlindSpots file={records.dossier}/>
+      <BlindSpots dossier={records.dossier}/>
     </section>
   </main>
 }

@@ -9,7 +9,7 @@ import ./figures { grade_text }
 const axis_width = 26
 const column_width = 64
 const bar_width = 40
-const half_mark_height = 6
+const height_of_a_half = 6
 const baseline = 148
 const chart_width = axis_width + grades_kept * column_width
 
@@ -20,10 +20,10 @@ pub view Grades(subject: Subject) {
     <h2>"Report card"</h2>
     <p class="subject-name">{subject.title()}</p>
     <svg viewBox="0 0 {chart_width} {baseline + 8}" role="img" aria-label={read_out(@grades)}>
-      for mark in [0, 5, 10] {
-        y = baseline - 2 * mark * half_mark_height
-        <path class="rule" class.base={mark == 0} d="M{axis_width} {y}H{chart_width}"/>
-        <text class="axis" x={axis_width - 7} y={y}>"{mark}"</text>
+      for level in [0, 5, 10] {
+        y = baseline - 2 * level * height_of_a_half
+        <path class="rule" class.base={level == 0} d="M{axis_width} {y}H{chart_width}"/>
+        <text class="axis" x={axis_width - 7} y={y}>"{level}"</text>
       }
       for column in 0..grades_kept {
         <Column
@@ -49,7 +49,7 @@ fn read_out(grades: [Halves]) -> Text {
 }
 
 view Column(middle: Int, grade: Halves?, is_latest: Bool) {
-  height = (grade else 20) * half_mark_height
+  height = (grade else 20) * height_of_a_half
 
   <g class.latest={is_latest}>
     <rect
