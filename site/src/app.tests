@@ -1,5 +1,6 @@
 import test_tabs { BrowserTab, css }
-import ./player { differences, open_sized, open_summit, submit, skip_to, word_at, words }
+import ./device { open_sized }
+import ./player { differences, open_summit, skip_to, submit, word_at, words }
 import ./pupil
 import ./rules/article { Article, Side }
 import ./rules/typeset { Paper }

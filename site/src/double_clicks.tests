@@ -1,6 +1,7 @@
 // The second half of a double click lands on whatever the first half has put in its button's place.
 import test_tabs { BrowserTab, css, wait }
-import ./player { open_sized, submit, word_at }
+import ./device { open_sized }
+import ./player { submit, word_at }
 import ./pupil
 
 with test_tabs

@@ -1,5 +1,6 @@
 // Divided words on the page.
-import test_tabs { BrowserTab, css, open_blank_tab, wait }
+import test_tabs { BrowserTab, css, wait }
+import ./device { open_saved }
 import ./player { differences, lines_shown, submit, word_at, words }
 import ./pupil { finish, lit }
 import ./rules/article { Article }
@@ -21,10 +22,7 @@ fn open_at_divided_slip(zone: Zone) -> BrowserTab {
   loop {
     lesson = Lesson(seed, Subject { kind: :dropped_letter, zone }, :narrow, Dossier {})
     if lesson.stage is :reading(first) and has_divided_slip(first.passage().article) {
-      tab = open_blank_tab()
-      tab.store(:local, "summit", briefcase.pack_lesson(lesson))
-      tab.visit("/")
-      return tab
+      return open_saved(briefcase.pack_lesson(lesson))
     }
 
     seed += 1

@@ -1,5 +1,6 @@
 // What older games saved still opens. They wrote old_saves/, so nothing there is ever edited.
 import test_tabs { BrowserTab, css, open_blank_tab }
+import ./device { open_saved }
 import ./player { clock, differences, is_in_recess, lines_shown, mark_all, points, submit, word_at }
 import ./pupil { finish, get_right, grade, lit }
 
@@ -25,13 +26,6 @@ const divided_exercise_3: Str = embed "old_saves/divided_exercise_3.json"
 const dossier: Str = embed "old_saves/dossier.json"
 const bests: Str = embed "old_saves/bests.json"
 const report_card: Str = embed "old_saves/report_card.json"
-
-fn open_saved(saved: Str) -> BrowserTab {
-  tab = open_blank_tab()
-  tab.store(:local, "summit", saved)
-  tab.visit("/")
-  tab
-}
 
 test "a summit that was saved in draft 3 comes back in recess, and can be played to its end" {
   tab = open_saved(draft_3)

@@ -1,20 +1,10 @@
 // A player for the page tests. It knows nothing of the game's state, and finds the differences by
 // reading the two copies off the screen.
-import json
-import test_tabs { BrowserTab, css, open_blank_tab, open_tab, role }
-import ./rules/dossier { Dossier }
+import test_tabs { BrowserTab, css, open_tab, role }
 
 pub fn open_summit() -> BrowserTab {
   tab = open_tab("/")
   tab.click("Open the summit")
-  tab
-}
-
-pub fn open_sized(width: Int, height: Int, has_touch: Bool = false) -> BrowserTab {
-  tab = open_blank_tab()
-  if has_touch { tab.add_touch_screen() }
-  tab.resize(width, height)
-  tab.visit("/")
   tab
 }
 
@@ -31,12 +21,6 @@ pub fn points(tab: BrowserTab) -> Text { tab.texts(css(".points b"))[0] }
 
 pub fn is_in_recess(tab: BrowserTab) -> Bool {
   tab.is_visible(role(:dialog, "Recess")) and not tab.is_visible(css(".sheet"))
-}
-
-// How many alterations the saved dossier holds.
-pub fn sighting_count(tab: BrowserTab) -> Int {
-  saved = tab.stored(:local, "dossier") else return 0
-  json.decode<Dossier>(saved).sightings.size
 }
 
 // Every line of both copies, which have to be in sight.
@@ -130,6 +114,14 @@ pub fn mark(tab: BrowserTab, side: Str, difference: Difference) {
 }
 
 pub fn submit(tab: BrowserTab) { tab.click(css("footer button")) }
+
+// Signs this many drafts or exercises, and goes on from each one's review.
+pub fn sign_unread(tab: BrowserTab, count: Int) {
+  for _ in 0..count {
+    submit(tab)
+    tab.click("Carry on")
+  }
+}
 
 pub fn mark_all(tab: BrowserTab, side: Str) {
   for difference in differences(tab) { mark(tab, side, difference) }

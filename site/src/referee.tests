@@ -2,8 +2,9 @@
 // screen, and so checks the places that the page gives its words, which no proof reaches.
 import json
 import test_tabs { BrowserTab, css, open_tab }
+import ./device { saved_dossier, store_dossier }
 import ./player { passage_selector, read_words, submit, word_at, words }
-import ./rules/dossier { Dossier, Sighting }
+import ./rules/dossier { Sighting }
 import ./rules/slips { Kind }
 import ./rules/typeset { Zone }
 
@@ -114,12 +115,9 @@ fn mark_near_differences(tab: BrowserTab, side: Str, offset: Int) -> Ruling {
   ruling
 }
 
-// Saves a dossier that steers the typists to these kinds, and returns its size.
-fn invite(tab: BrowserTab, kinds: [Kind]) -> Size {
-  sightings =
-    Kind.all.map(kind => Sighting { kind, zone: :middle, was_missed: kinds.has(kind) }).repeat(4)
-  tab.store(:local, "dossier", json.encode(Dossier { sightings }))
-  sightings.size
+// Sightings that steer the typists to these kinds.
+fn bait_for(kinds: [Kind]) -> List<Sighting> {
+  Kind.all.map(kind => Sighting { kind, zone: :middle, was_missed: kinds.has(kind) }).repeat(4)
 }
 
 // What the note under a copy would say if its typist had made the slip, or none if they can't have.
@@ -176,8 +174,8 @@ fn expect_upheld(tab: BrowserTab, ruling: Ruling, known: Size) {
   expect tab.count(css(".incident")) == missed.size
 
   notes = ruling.findings.map(finding => read_note(tab, finding))
-  learned = json.decode<Dossier>(tab.stored(:local, "dossier") else "").sightings[known..].list()
-  expect learned.map(it => json.encode(it)).sorted()
+  dossier = saved_dossier(tab) else panic("it's saved")
+  expect dossier.sightings[known..].map(it => json.encode(it)).sorted()
     == notes.map(note => json.encode(note.1)).sorted()
 
   for side in ["left", "right"] {
@@ -200,9 +198,10 @@ test "every kind of alteration is caught from just the words that README.md says
   while not untried.is_empty() {
     ruling = mark_near_differences(tab, side, offset)
     untried.retain(kind => not ruling.findings.any(it => it.kind == kind))
-    known = invite(tab, untried)
+    bait = bait_for(untried)
+    store_dossier(tab, bait)
     submit(tab)
-    expect_upheld(tab, ruling, known)
+    expect_upheld(tab, ruling, bait.size)
     tab.click("Carry on")
     if tab.is_visible("Open another summit") { tab.click("Open another summit") }
   }

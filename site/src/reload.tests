@@ -1,9 +1,9 @@
 // A summit outlasts a reload or a closed tab.
 import json
-import test_tabs { BrowserTab, css, open_blank_tab, open_tab, role, wait }
+import test_tabs { BrowserTab, css, open_blank_tab, open_tab, wait }
+import ./device { open_saved, open_sized, sighting_count }
 import ./player {
-  clock, copies, dial_ms, differences, is_in_recess, open_summit, points, sighting_count, submit,
-  word_at,
+  clock, copies, dial_ms, differences, is_in_recess, open_summit, points, submit, word_at,
 }
 import ./views/figures { points_text }
 
@@ -17,9 +17,7 @@ test "a draft comes back in recess, just as it was, in a window of another size"
   first.close()
   wait(10m)
 
-  tab = open_blank_tab()
-  tab.resize(390, 800)
-  tab.visit("/")
+  tab = open_sized(390, 800)
   wait(10m)
   tab.press("ctrl+enter")
   expect is_in_recess(tab)
@@ -47,26 +45,21 @@ test "glimpses between reloads are charged for, and are always of the same draft
   expect clock(tab) == ["1:06"] and dial_ms(tab, 70_000) == 65_500
 }
 
-// Opens what the tab has saved so far, as if it had died with no chance to save more.
-fn reopen_after_crash(tab: BrowserTab) -> BrowserTab {
-  next = open_blank_tab(browser: "restarted")
-  next.store(:local, "summit", tab.stored(:local, "summit"))
-  next.visit("/")
-  next
-}
-
 test "a page that dies without warning gives no time back, and costs a quarter of a second at most" {
   read_ms = each(0, 99, 100, 12_345)
   tab = open_summit()
   wait(Duration.from_ms(read_ms))
-  left_ms = dial_ms(reopen_after_crash(tab), 70_000) else panic("the draft is back")
+
+  // The new tab gets just what had been saved, as if the old one had no chance to save more.
+  reopened = open_saved(tab.stored(:local, "summit"))
+  left_ms = dial_ms(reopened, 70_000) else panic("the draft is back")
   expect 0 <= 70_000 - read_ms - left_ms <= 250
 }
 
 test "a draft that comes back with no time left takes no more marks" {
   first = open_summit()
   wait(69.9s)
-  tab = reopen_after_crash(first)
+  tab = open_saved(first.stored(:local, "summit"))
   expect is_in_recess(tab) and clock(tab) == ["0:00"]
   tab.click("Resume")
   tab.click(word_at(tab, "left", 0, 1))

@@ -1,10 +1,10 @@
 // Lessons at night school, from picking a subject to the grade.
-import json
-import test_tabs { BrowserTab, css, open_blank_tab, open_tab, wait }
-import ./player { differences, mark, submit, word_at, words }
+import test_tabs { BrowserTab, css, open_tab, wait }
+import ./device { open_sized, store_dossier }
+import ./player { differences, sign_unread, submit, word_at, words }
 import ./pupil { finish, get_right, grade, open_lesson, pick, records, skip_clean }
 import ./rules/clauses
-import ./rules/dossier { Dossier, Sighting }
+import ./rules/dossier { Sighting }
 import ./rules/samples { every_subject }
 import ./rules/typeset { Zone }
 
@@ -12,10 +12,7 @@ with test_tabs
 
 fn chosen(tab: BrowserTab) -> List<Text> { tab.texts(css("label:has(:checked) b")) }
 
-fn store_blind_spot(tab: BrowserTab) {
-  sightings = [Sighting { kind: :doubled_word, zone: :end, was_missed: true }].repeat(4)
-  tab.store(:local, "dossier", json.encode(Dossier { sightings }))
-}
+const blind_spot = [Sighting { kind: :doubled_word, zone: :end, was_missed: true }].repeat(4)
 
 // Whether a word ends one line of this copy and begins the next, and is in the other copy once.
 fn has_straddler(tab: BrowserTab, side: Str, other: Str) -> Bool {
@@ -41,7 +38,7 @@ test "with an empty dossier, both choices are left open" {
 
 test "school opens on the weak spot, and three doubled words straddle a line break" {
   tab = open_tab("/")
-  store_blind_spot(tab)
+  store_dossier(tab, blind_spot)
   tab.click("Night school")
   expect chosen(tab) == ["Doubled words", "End"]
   tab.click("Begin the lesson")
@@ -58,13 +55,9 @@ test "school opens on the weak spot, and three doubled words straddle a line bre
 
 test "a dossier that names only a kind leaves the position open, on the way from a summit" {
   tab = player.open_summit()
-  for _ in 0..6 {
-    submit(tab)
-    tab.click("Carry on")
-  }
-
+  sign_unread(tab, 6)
   sightings = Zone.all.map(zone => Sighting { kind: :comma, zone, was_missed: true })
-  tab.store(:local, "dossier", json.encode(Dossier { sightings }))
+  store_dossier(tab, sightings)
   tab.click("Night school")
   expect chosen(tab) == ["Changed commas", "Anywhere"]
 }
@@ -88,13 +81,12 @@ test "signing a whole lesson, in any subject and window, earns just the clean pa
   set_time_limit(10m)
 
   (subject, width) = (each(every_subject), each(1280, 390))
-  tab = open_blank_tab()
-  tab.resize(width, 800)
-  store_blind_spot(tab)
+  tab = open_sized(width, 800)
+  store_dossier(tab, blind_spot)
   tab.store(:local, "bests", `{"points":{"brisk":900}}`)
   tab.store(:local, "pace", `"crisis"`)
   before = records(tab)
-  tab.visit("/")
+  tab.reload()
   pick(tab, subject.kind?.label else "Any kind", subject.zone?.label else "Anywhere")
   tab.click("Begin the lesson")
 

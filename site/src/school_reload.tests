@@ -1,7 +1,8 @@
 // A lesson outlasts a reload, every tab shows it, and neither gains the pupil anything.
-import test_tabs { BrowserTab, css, open_blank_tab, open_tab }
+import test_tabs { BrowserTab, css, open_tab }
+import ./device { open_sized }
 import ./player {
-  copies, is_in_recess, is_narrow, mark_all, open_summit, raise_false_alarm, submit,
+  copies, is_in_recess, is_narrow, mark_all, open_summit, raise_false_alarm, sign_unread, submit,
 }
 import ./pupil { card, earn, finish, get_right, grade, is_clean, lit, open_lesson, pick, records }
 
@@ -19,9 +20,7 @@ fn saved_grades(tab: BrowserTab) -> List<Text> {
 }
 
 test "an exercise comes back in a narrow window as it was, and the next is on narrow paper" {
-  first = open_blank_tab()
-  first.resize(1280, 800)
-  first.visit("/")
+  first = open_sized(1280, 800)
   first.click("Night school")
   first.click("Begin the lesson")
   get_right(first, 3)
@@ -36,9 +35,7 @@ test "an exercise comes back in a narrow window as it was, and the next is on na
   shown = exercise_shown(first)
   first.close()
 
-  tab = open_blank_tab()
-  tab.resize(390, 800)
-  tab.visit("/")
+  tab = open_sized(390, 800)
   expect exercise_shown(tab) == shown and tab.is_visible("Exercise 4 of 10") and not is_narrow(tab)
   expect tab.is_disabled("Ask the tutor") and tab.is_visible("Send back with 1 mark")
   expect finish(tab) == "½" and is_narrow(tab)
@@ -166,11 +163,7 @@ test "a question about leaving goes if another tab plays on, and a yes ends it i
 
 test "a saved lesson that's nonsense is dropped, and harms nothing else" {
   tab = open_summit()
-  for _ in 0..6 {
-    submit(tab)
-    tab.click("Carry on")
-  }
-
+  sign_unread(tab, 6)
   pick(tab, "Any kind", "Anywhere")
   before = records(tab)
   tab.click("Begin the lesson")

@@ -1,13 +1,12 @@
 // What's in sight as the page scrolls, and what may move it.
 import test_tabs { BoundingBox, BrowserTab, css, wait }
-import ./player { open_sized, submit }
+import ./device { click_at, middle, open_sized }
+import ./player { sign_unread }
 import ./pupil
 
 with test_tabs
 
 fn bottom(box: BoundingBox) -> F64 { box.y + box.height }
-
-fn middle(box: BoundingBox) -> (F64, F64) { (box.x + box.width / 2.0, box.y + box.height / 2.0) }
 
 fn scroll_down(tab: BrowserTab, pixels: F64) { tab.scroll_by(css("html"), 0.0, pixels.round()) }
 
@@ -15,10 +14,7 @@ fn top_bar_end(tab: BrowserTab) -> F64 { bottom(tab.bounding_box(css(".room > he
 
 fn go_to_draft(tab: BrowserTab, number: Int) {
   tab.click("Open the summit")
-  for _ in 1..number {
-    submit(tab)
-    tab.click("Carry on")
-  }
+  sign_unread(tab, number - 1)
 }
 
 // The page can be scrolled to have the second or third article's words at either edge.
@@ -34,18 +30,9 @@ fn go_to_divided_draft(tab: BrowserTab) {
 }
 
 // Picks whatever is at this point of the window, and expects every line to stay where it was.
-fn pick_at(tab: BrowserTab, point: (F64, F64), by_finger: Bool) {
+fn expect_still_pick(tab: BrowserTab, point: (F64, F64), by_finger: Bool) {
   lines = tab.bounding_boxes(css(".line"))
-  (x, y) = (point.0, point.1 - tab.bounding_box(css("html")).y)
-  if by_finger {
-    tab.finger_down(css("html"), x, y)
-    tab.finger_up()
-  } else {
-    tab.point_at(css("html"), x, y)
-    tab.pointer_down()
-    tab.pointer_up()
-  }
-
+  click_at(tab, point, by_finger: by_finger)
   expect tab.bounding_boxes(css(".line")) == lines
 }
 
@@ -60,7 +47,7 @@ test "a tap on a divided word's lower half, at either edge of the window, doesn'
   scroll_down(tab, middle(half).1 - y)
 
   for button in ["Send back with 1 mark", "They agree: sign"] {
-    pick_at(tab, (middle(half).0, y), true)
+    expect_still_pick(tab, (middle(half).0, y), true)
     expect tab.is_visible(button)
     wait(1s)
   }
@@ -105,7 +92,9 @@ test "no word that's picked moves the page, however far that's scrolled" {
 
     // These are the words that are nearest each edge, and the halves of divided ones.
     ends = in_sight(tab, line_ends, height).sorted_by(it => it.y)
-    for word in ends[..2] + ends[ends.size - 2..] { pick_at(tab, middle(word), by_finger) }
+    for word in ends[..2] + ends[ends.size - 2..] {
+      expect_still_pick(tab, middle(word), by_finger)
+    }
   }
 }
 
@@ -123,7 +112,7 @@ test "at no width does a first mark move the page, or rubbing it out" {
     tab.resize(width, height)
     if screen == :first { tab.hover(css(".specimen p")) } else { scroll_down(tab, 5000.0) }
     word = in_sight(tab, line_ends, height).last() else panic("the last word is in sight")
-    for _ in 0..2 { pick_at(tab, middle(word), false) }
+    for _ in 0..2 { expect_still_pick(tab, middle(word), false) }
   }
 }
 

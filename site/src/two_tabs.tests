@@ -1,8 +1,7 @@
 // There's one summit, and only the tab that was used last can have its copies in sight.
-import test_tabs { css, open_blank_tab, open_tab, wait }
-import ./player {
-  copies, dial_ms, differences, is_in_recess, open_summit, points, sighting_count, submit, word_at,
-}
+import test_tabs { css, open_tab, wait }
+import ./device { open_saved, sighting_count }
+import ./player { copies, dial_ms, differences, is_in_recess, open_summit, points, submit, word_at }
 import ./views/figures { points_text }
 
 with test_tabs
@@ -127,9 +126,7 @@ test "of two tabs that resume at the same instant, the one whose save lands firs
   tab.click("Pause")
 
   // Neither sees the other's save before it makes its own, so the rival has storage to itself.
-  rival = open_blank_tab(browser: "elsewhere")
-  rival.store(:local, "summit", tab.stored(:local, "summit"))
-  rival.visit("/")
+  rival = open_saved(tab.stored(:local, "summit"))
   tab.click("Resume")
   rival.click("Resume")
   tab.store(:local, "summit", rival.stored(:local, "summit"))

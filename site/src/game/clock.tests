@@ -1,5 +1,5 @@
-import test_tabs { BrowserTab, css, open_tab, role, wait }
-import ../player { clock, dial_ms, differences, submit, mark, open_summit }
+import test_tabs { css, open_tab, role, wait }
+import ../player { clock, dial_ms, differences, mark, open_summit, submit }
 
 with test_tabs
 

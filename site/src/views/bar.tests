@@ -1,5 +1,5 @@
 import test_tabs { BrowserTab, css, wait }
-import ../player { clock, open_summit, submit }
+import ../player { clock, open_summit, sign_unread, submit }
 import ../pupil { open_lesson }
 
 with test_tabs
@@ -9,11 +9,7 @@ fn alert(tab: BrowserTab) -> Text { tab.texts(css(".countdown [role=alert]")).jo
 test "the third bead alone is ringed while the third pair is read, and none in its review" {
   is_lesson = each(false, true)
   tab = if is_lesson { open_lesson() } else { open_summit() }
-  for _ in 0..2 {
-    submit(tab)
-    tab.click("Carry on")
-  }
-
+  sign_unread(tab, 2)
   expect tab.count(css(".beads i")) == if is_lesson { 10 } else { 6 }
   expect tab.count(css(".beads .current")) == 1
   expect tab.count(css(".beads .current:nth-child(3)")) == 1

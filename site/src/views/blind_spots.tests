@@ -1,23 +1,14 @@
-import json
 import test_tabs { BrowserTab, css, open_tab }
+import ../device { saved_dossier, sighting_count, store_dossier }
 import ../player { differences, mark_all, open_summit, submit }
 import ../rules/dossier { Sighting }
 
 with test_tabs
 
-fn plant_dossier(tab: BrowserTab, sightings: List<Sighting>) {
-  tab.store(:local, "dossier", json.encode(Dossier { sightings }))
-}
-
-fn saved_dossier(tab: BrowserTab) -> Dossier {
-  json.try_decode<Dossier>(tab.stored(:local, "dossier") else "")
-    else panic("it should be readable")
-}
-
 fn open_dossier_of(sightings: List<Sighting>) -> BrowserTab {
   tab = open_summit()
   submit(tab)
-  plant_dossier(tab, sightings)
+  store_dossier(tab, sightings)
   tab.click("Your dossier")
   tab
 }
@@ -67,11 +58,11 @@ test "the dossier is only destroyed if the player confirms it" {
   tab = open_dossier_of([Sighting { kind: :comma, zone: :start, was_missed: true }])
   tab.click("Feed it to a goat")
   tab.click("Cancel")
-  expect saved_dossier(tab).sightings.size == 1
+  expect sighting_count(tab) == 1
 
   tab.click("Feed it to a goat")
   tab.click("Feed the goat")
-  expect saved_dossier(tab).sightings.is_empty() and tab.is_disabled("Feed it to a goat")
+  expect saved_dossier(tab) == Dossier {} and tab.is_disabled("Feed it to a goat")
   expect tab.texts(css(".kind-odds")) == ["20%", "20%", "20%", "20%", "20%"]
 }
 
@@ -90,7 +81,7 @@ test "two tabs that take turns both add to the dossier, which outlasts a reload"
   mark_all(careful, "right")
   submit(careful)
   careless.reload()
-  expect saved_dossier(careless).tally(_ => true) == Tally { caught, missed }
+  expect saved_dossier(careless)?.tally(_ => true) == Tally { caught, missed }
 }
 
 test "both the first draft and the next follow the saved dossier" {
@@ -106,7 +97,7 @@ test "both the first draft and the next follow the saved dossier" {
   tab = open_tab("/")
   var notes = List<Text>()
   while notes.size < 60 {
-    plant_dossier(tab, sightings)
+    store_dossier(tab, sightings)
     tab.click("Open the summit")
     submit(tab)
     if round == 1 {

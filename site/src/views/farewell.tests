@@ -1,5 +1,5 @@
 import test_tabs { BrowserTab, css }
-import ../player { differences, mark_all, open_summit, submit }
+import ../player { differences, mark_all, open_summit, sign_unread, submit }
 
 with test_tabs
 
@@ -109,11 +109,7 @@ test "the columns of the minutes are spread over the table" {
   set_time_limit(2m)
 
   tab = open_summit()
-  for _ in 0..6 {
-    submit(tab)
-    tab.click("Carry on")
-  }
-
+  sign_unread(tab, 6)
   for width in [1920, 1280, 1000, 700] {
     tab.resize(width, 800)
     even_share = tab.bounding_box(css("table")).width / 5.0

@@ -1,6 +1,8 @@
 import test_tabs { css, open_tab, role }
+import ../device { sighting_count, store_dossier }
 import ../player { submit }
 import ../pupil { card, earn, finish, get_right, grade, open_lesson, pick }
+import ../rules/dossier { Sighting }
 
 with test_tabs
 
@@ -14,7 +16,7 @@ test "the card charts the last five grades of the subject, and a goat can't eat 
   set_time_limit(2m)
 
   tab = open_tab("/")
-  tab.store(:local, "dossier", `{"sightings":[{"kind":"comma","zone":"end","was_missed":true}]}`)
+  store_dossier(tab, [Sighting { kind: :comma, zone: :end, was_missed: true }])
   pick(tab, "Changed commas", "Anywhere")
   tab.click("Begin the lesson")
   for i, halves in [6, 8, 11, 14, 16, 20] {
@@ -37,7 +39,7 @@ test "the card charts the last five grades of the subject, and a goat can't eat 
   tab.click("Feed the goat")
   tab.reload()
   pick(tab, "Changed commas", "Start")
-  expect card(tab) == [] and player.sighting_count(tab) == 0
+  expect card(tab) == [] and sighting_count(tab) == 0
   tab.click("Anywhere")
   expect card(tab) == kept
   tab.click("Any kind")

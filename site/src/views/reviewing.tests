@@ -1,4 +1,5 @@
-import test_tabs { BoundingBox, BrowserTab, css, wait }
+import test_tabs { BrowserTab, css, wait }
+import ../device { click_at, middle, open_sized }
 import ../player {
   differences, mark, mark_all, open_summit, read_words, skip_to, submit, word_at, words,
 }
@@ -91,13 +92,6 @@ test "a clean pair isn't signed for a player who runs out of time" {
   expect stamp(tab) == "Out of time" and ledger(tab) == "This draft|0"
 }
 
-// Clicks wherever the middle of the box is now, whatever has come to be there.
-fn click_in(tab: BrowserTab, box: BoundingBox) {
-  tab.point_at(css("html"), box.x + box.width / 2.0, box.y + box.height / 2.0)
-  tab.pointer_down()
-  tab.pointer_up()
-}
-
 test "a click that was meant for a word as time ran out doesn't skip the news" {
   set_time_limit(2m)
 
@@ -105,7 +99,7 @@ test "a click that was meant for a word as time ran out doesn't skip the news" {
   aimed_at = tab.bounding_box(word_at(tab, "left", 1, 1))
   wait(70.3s)
   expect tab.bounding_box("Next draft").overlaps(aimed_at)
-  click_in(tab, aimed_at)
+  click_at(tab, middle(aimed_at))
   expect tab.is_visible("Out of time") and tab.count(css(".incident")) > 0
 }
 
@@ -113,17 +107,17 @@ test "no control takes a click until the player can have seen that time ran out"
   set_time_limit(2m)
 
   // The window is tall enough to have every control in reach.
-  tab = open_summit()
-  tab.resize(each(390, 1280), 2400)
+  tab = open_sized(each(390, 1280), 2400)
+  tab.click("Open the summit")
   wait(70.7s)
   review = tab.screen()
   for control in tab.bounding_boxes(css("button")) {
-    click_in(tab, control)
+    click_at(tab, middle(control))
     expect tab.screen() == review
   }
 
   wait(0.5s)
-  click_in(tab, tab.bounding_box("Next draft"))
+  click_at(tab, middle(tab.bounding_box("Next draft")))
   expect tab.is_visible("Draft 2 of 6")
 }
 

@@ -1,5 +1,5 @@
 import test_tabs { BrowserTab, css }
-import ../player { differences, mark, mark_all, raise_false_alarm, submit, word_at, words }
+import ../player { differences, mark_all, raise_false_alarm, submit, word_at, words }
 import ../pupil { finish, get_right, grade, is_clean, lit, open_lesson, skip_clean }
 
 with test_tabs
