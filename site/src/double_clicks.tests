@@ -6,6 +6,16 @@ import ./pupil
 
 with test_tabs
 
+test "a double click that opens a draft doesn't sign it too" {
+  tab = open_sized(1280, 800)
+  tab.click("Open the summit")
+  submit(tab)
+  tab.scroll_by(css("html"), 0.0, 5000.0)
+  clicked = tab.bounding_box("Carry on")
+  tab.double_click("Carry on")
+  expect tab.is_visible("Draft 2 of 6") and tab.bounding_box("They agree: sign").overlaps(clicked)
+}
+
 test "after a double click that brings up the copies, Space neither signs nor marks" {
   (is_lesson, button) =
     each((false, "Carry on"), (false, "Next draft"), (true, "Carry on"), (true, "Next exercise"))

@@ -1,6 +1,7 @@
 // Divided words on the page.
 import test_tabs { BrowserTab, css, wait }
-import ./device { open_saved }
+import ./device { open_saved, open_sized }
+import ./layout { expect_fit }
 import ./player { differences, lines_shown, submit, word_at, words }
 import ./pupil { finish, lit }
 import ./rules/article { Article }
@@ -92,4 +93,42 @@ test "the arrows stop once on a divided word, which a screen reader gets whole" 
   }
 
   expect finish(tab) == "1"
+}
+
+// How many printed articles have been read, and how many of those had a divided word.
+data Printing { articles: Int = 0, divided: Int = 0 }
+
+// Hands in the copies that are in sight, and goes on.
+fn inspect_printing(tab: BrowserTab, edit seen: Printing) {
+  expect_fit(tab)
+  expect not tab.texts(css(".left .word")).any(it => it.ends_with("-"))
+  articles = tab.texts(css(".right .lines"))
+  seen.articles += articles.size
+  seen.divided += articles.count(it => it.has('-'))
+
+  lines = player.copies(tab)
+  submit(tab)
+  expect player.copies(tab) == lines
+  expect_fit(tab)
+  tab.click("Carry on")
+}
+
+test "of 300 articles, one in ten or more has a divided word, and every line fits" {
+  set_time_limit(10m)
+
+  tab = open_sized(each(1280, 390), 800)
+  var seen = Printing {}
+  for summit in 0..15 {
+    tab.click(if summit == 0 { "Open the summit" } else { "Open another summit" })
+    for _ in 0..6 { inspect_printing(tab, edit seen) }
+  }
+
+  in_summits = seen.divided
+  pupil.pick(tab, "Any kind", "Anywhere")
+  for lesson in 0..3 {
+    tab.click(if lesson == 0 { "Begin the lesson" } else { "Same subject again" })
+    for _ in 0..10 { inspect_printing(tab, edit seen) }
+  }
+
+  expect seen.articles == 300 and seen.divided >= 30 and seen.divided > in_summits
 }

@@ -1,6 +1,19 @@
 import test_tabs { css, role }
 import ../player { differences, open_summit, word_at }
 
+test "a mark shows on its own word alone, and a second click rubs it out" with test_tabs {
+  tab = open_summit()
+  word = word_at(tab, "right", 1, 4)
+  tab.click(word)
+  expect tab.attribute(word, "aria-pressed") == "true"
+  expect tab.count(css("[aria-pressed=true]")) == 1
+  expect tab.is_visible("Send back with 1 mark") and not tab.is_visible("They agree: sign")
+
+  tab.click(word)
+  expect tab.count(css("[aria-pressed=true]")) == 0
+  expect tab.is_visible("They agree: sign")
+}
+
 test "the arrows move along a line, and to the word straight above or below" {
   // No goat shall board the morning ferry      (0 to 6)
   // unless it is carrying a ticket.            (7 to 12)
