@@ -4,7 +4,6 @@ import ./draft { Draft }
 import ./marking { Mark }
 import ./samples { grazing }
 import ./slips { Kind, Slip }
-import ./drafting
 
 fn report(place: Size, slip: Slip) -> Report {
   alteration = Alteration { place, side: :left, slip }
@@ -35,43 +34,6 @@ test "the clause about whales can be mistyped to be about Wales" {
   expect whales.alter(Alteration { place, side: :left, slip: :dropped_letter(1) })
 }
 
-// The reports on every alteration that the passage would take, as its first miss and as a later
-// one.
-fn possible_reports(passage: Passage) -> List<Report> {
-  var reports = List<Report>()
-  for place, word in passage.article.agreed {
-    for slip in Kind.all.flat_map(kind => kind.slips_in(word)) {
-      alteration = Alteration { place, side: :left, slip }
-      var trial = copy passage.article
-      if not trial.alter(alteration) { continue }
-      for is_first in [true, false] {
-        reports.push(report_on(passage, alteration, is_first: is_first))
-      }
-    }
-  }
-
-  reports
-}
-
-test "every incident that's written can come of some alteration" {
-  set_time_limit(2m)
-
-  terms = grazing([]).terms
-  var headlines = List<Text>()
-  for clause in clauses.stock {
-    reports =
-      possible_reports(Passage { clause, terms, article: article.Article(terms.fill(clause.text)) })
-    expect reports.any(it => it.story.ends_with(terms.fill(clause.fallout)))
-    expect reports.any(it => it.story == terms.fill(clause.miscount).replace("<wrong>", "52"))
-    headlines.extend(reports.map(it => it.headline))
-  }
-
-  miscounts: List<Text> = ["History moved", "Document", "Markets reel"]
-  disputes: List<Text> = ["Comma occupies", "Comma feared", "Second", "Search", "Nation demands"]
-  written = puns.all.map(it => it.headline) + miscounts + disputes
-  expect written.filter(opening => not headlines.any(it => it.starts_with(opening))) == []
-}
-
 test "each miss has its own incident, and a catch has none" {
   passage = grazing([
     Alteration { place: 14, side: :right, slip: :dropped_comma },
@@ -84,20 +46,54 @@ test "each miss has its own incident, and a catch has none" {
     == [(1, "Goats annex Port Mutton"), (1, "Comma feared kidnapped")]
 }
 
+// The reports on every slip that fits a word of the passage and `counts`, as its first miss and as
+// a later one.
+fn every_report(passage: Passage, counts: fn(Alteration) -> Bool) -> List<Report> {
+  var reports = List<Report>()
+  for place, word in passage.article.agreed {
+    for slip in Kind.all.flat_map(kind => kind.slips_in(word)) {
+      alteration = Alteration { place, side: :left, slip }
+      if not counts(alteration) { continue }
+      for is_first in [true, false] {
+        reports.push(report_on(passage, alteration, is_first: is_first))
+      }
+    }
+  }
+
+  reports
+}
+
+fn would_take(passage: Passage, alteration: Alteration) -> Bool {
+  var trial = copy passage.article
+  trial.alter(alteration)
+}
+
+test "every incident that's written can come of some alteration" {
+  set_time_limit(2m)
+
+  terms = grazing([]).terms
+  var headlines = List<Text>()
+  for clause in clauses.stock {
+    passage = Passage { clause, terms, article: article.Article(terms.fill(clause.text)) }
+    reports = every_report(passage, it => would_take(passage, it))
+    expect reports.any(it => it.story.ends_with(terms.fill(clause.fallout)))
+    expect reports.any(it => it.story == terms.fill(clause.miscount).replace("<wrong>", "52"))
+    headlines.extend(reports.map(it => it.headline))
+  }
+
+  miscounts: List<Text> = ["History moved", "Document", "Markets reel"]
+  disputes: List<Text> = ["Comma occupies", "Comma feared", "Second", "Search", "Nation demands"]
+  written = puns.all.map(it => it.headline) + miscounts + disputes
+  expect written.filter(opening => not headlines.any(it => it.starts_with(opening))) == []
+}
+
 test "every slip that a clause could have makes a whole story, with no blank left in it" {
   set_time_limit(2m)
 
   var rng = random.new(1)
   for clause in clauses.stock {
-    terms = drafting.draw_terms(edit rng)
-    passage = Passage { clause, terms, article: article.Article(terms.fill(clause.text)) }
-    for place, word in passage.article.agreed {
-      for slip in Kind.all.flat_map(kind => kind.slips_in(word)) {
-        for is_first in [true, false] {
-          told = report_on(passage, Alteration { place, side: :left, slip }, is_first: is_first)
-          expect [told.headline, told.story].all(text => not text.is_blank() and not text.has('<'))
-        }
-      }
+    for told in every_report(draft.write_out(clause, edit rng), _ => true) {
+      expect [told.headline, told.story].all(text => not text.is_blank() and not text.has('<'))
     }
   }
 }
