@@ -2,7 +2,9 @@
 import json
 import test_tabs { BrowserTab, css, open_blank_tab, open_tab, wait }
 import ./device { open_saved, open_sized, sighting_count }
-import ./player { clock, copies, dial_ms, differences, is_in_recess, open_summit, points, submit, word_at }
+import ./player {
+  clock, copies, dial_ms, differences, is_in_recess, open_summit, points, submit, word_at,
+}
 import ./views/figures { points_text }
 
 with test_tabs

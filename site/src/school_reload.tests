@@ -1,7 +1,9 @@
 // A lesson outlasts a reload, every tab shows it, and neither gains the pupil anything.
 import test_tabs { BrowserTab, css, open_tab }
 import ./device { open_sized }
-import ./player { copies, is_in_recess, is_narrow, mark_all, open_summit, raise_false_alarm, sign_unread, submit }
+import ./player {
+  copies, is_in_recess, is_narrow, mark_all, open_summit, raise_false_alarm, sign_unread, submit,
+}
 import ./pupil { card, earn, finish, get_right, grade, is_clean, lit, open_lesson, pick, records }
 
 with test_tabs

@@ -1,6 +1,8 @@
 import test_tabs { BrowserTab, css, wait }
 import ../device { click_at, middle, open_sized }
-import ../player { differences, mark, mark_all, open_summit, read_words, skip_to, submit, word_at, words }
+import ../player {
+  differences, mark, mark_all, open_summit, read_words, skip_to, submit, word_at, words,
+}
 import ../rules/summit { draft_count }
 
 with test_tabs
