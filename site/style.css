@@ -50,7 +50,7 @@
   --bottom-bar-padding: 0.75rem;
   --bottom-bar-height: calc(var(--seal-height) + 2 * var(--bottom-bar-padding));
 
-  /* These follow the last line of the copies, and reading.css lets the bottom bar ride over them. */
+  /* These follow the copies' last line, and reading.css lets the bottom bar ride over them. */
   --signature-gap: 2rem;
   --least-signature-height: 1rem;
   --sheet-foot: 1rem;

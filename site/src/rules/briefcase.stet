@@ -8,11 +8,12 @@ import ./lesson { Lesson }
 import ./summit { Summit }
 import ./typeset { Paper }
 
-// A summit is saved with the tab that saved it. That's never read, but keeps a tab from taking
-// another's text for its own, and so running a second clock. A lesson has no clock, and needs none.
+// `tab` is never read. It keeps a tab from taking another's text for its own, which would leave two
+// clocks running.
 data PackedSummit { summit: Summit, tab: Text, seal: u32 }
 PackedSummit is Json { is_saved = true }
 
+// A lesson has no clock, so it needs no `tab`.
 data PackedLesson { lesson: Lesson, seal: u32 }
 PackedLesson is Json { is_saved = true }
 

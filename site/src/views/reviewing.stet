@@ -26,7 +26,7 @@ pub view Reviewing(summit: Summit) {
 
   verdict = summit.verdicts.last() else return
 
-  <Review
+  <ReviewFrame
     verdict={verdict}
     edition={summit.draft_number()}
     incidents={summit.incidents()}
@@ -45,13 +45,13 @@ pub view Reviewing(summit: Summit) {
       }
       <blind_spots.DossierButton/>
     </div>
-  </Review>
+  </ReviewFrame>
 }
 
 pub view ReviewingExercise(lesson: Lesson) {
   exercise = lesson.handed_in.last() else return
 
-  <Review
+  <ReviewFrame
     verdict={exercise.verdict()}
     edition={lesson.exercise_number()}
     incidents={lesson.incidents()}
@@ -63,11 +63,11 @@ pub view ReviewingExercise(lesson: Lesson) {
         on.advance={lessons.advance()}
       />
     </ExerciseCard>
-  </Review>
+  </ReviewFrame>
 }
 
 // `incidents` are all that there have been so far, and the children go beside the newspaper.
-view Review(
+view ReviewFrame(
   verdict: Verdict,
   edition: Int,
   incidents: List<Incident>,

@@ -1,4 +1,4 @@
-/* A short draft's sheets are stretched to look like pages, but never so far that the page scrolls. */
+/* A short draft's sheets are stretched to look like pages, within the room between the bars. */
 .sheets {
   --bars: calc(var(--top-bar-room) + var(--bottom-bar-height));
   --room-for-sheets: calc(100dvh - var(--bars) - var(--page-head) - var(--page-foot));
